@@ -1,0 +1,19 @@
+test "a line is resampled at equal steps, round its corners" {
+  corner = [point(0.0, 0.0), point(10.0, 0.0), point(10.0, 10.0)]
+  expect resampled(corner, 6.0).map(Spot.nearest).map(spot => (spot.x, spot.y))
+    == [(0, 0), (5, 0), (10, 0), (10, 5), (10, 10)]
+}
+
+test "a line with no length is resampled without dividing by it" {
+  dot = point(3.0, 4.0)
+  expect resampled([], 5.0).is_empty()
+  expect resampled([dot, dot, dot], 5.0) == [dot, dot]
+}
+
+test "the distance to a line is to its side or to its end, whichever is nearer" {
+  line = [point(0.0, 0.0), point(10.0, 0.0)]
+  expect distance_to_line(point(5.0, 2.0), line) == 2.0
+  expect distance_to_line(point(13.0, 4.0), line) == 5.0
+}
+
+expect Spot.nearest(point(-8.0, 900.0)) == Spot { x: 0, y: 720 }

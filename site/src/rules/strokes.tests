@@ -1,0 +1,25 @@
+// Strokes for the tests to draw.
+import math { tau }
+import ./geometry { Point, point, toward }
+
+pub fn through(corners: [(F64, F64)]) -> List<Point> { corners.map(((x, y)) => point(x, y)) }
+
+// A wave that runs across the middle of the card.
+pub fn wave(height: F64, wavelength: F64) -> List<Point> {
+  List.filled_by(141, i => {
+    across = F64(i) * 5.0
+    point(130.0 + across, 360.0 + height * (across / wavelength * tau).sin())
+  })
+}
+
+// Part of a circle round the middle of the card, clockwise from its right.
+pub fn arc(radius: F64, circles: F64) -> List<Point> {
+  List.filled_by(201, i => point(480.0, 360.0) + toward(F64(i) / 200.0 * circles * tau) * radius)
+}
+
+// Generated corners, spread over the whole card and a little past its edges.
+pub fn scribble(corners: [(u8, u8)]) -> List<Point> {
+  corners[..min(corners.size, 8)].map(((x, y)) => {
+    point(F64(Int(x) * 149 % 256) * 4.0 - 30.0, F64(Int(y) * 83 % 256) * 3.0 - 20.0)
+  })
+}
