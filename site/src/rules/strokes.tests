@@ -1,6 +1,9 @@
 // Strokes for the tests to draw.
 import math { tau }
+import ./clearance { fitted }
+import ./easing { eased }
 import ./geometry { Point, point, toward }
+import ./track { Track }
 
 pub fn through(corners: [(F64, F64)]) -> List<Point> { corners.map(((x, y)) => point(x, y)) }
 
@@ -22,4 +25,21 @@ pub fn scribble(corners: [(u8, u8)]) -> List<Point> {
   corners[..min(corners.size, 8)].map(((x, y)) => {
     point(F64(Int(x) * 149 % 256) * 4.0 - 30.0, F64(Int(y) * 83 % 256) * 3.0 - 20.0)
   })
+}
+
+pub fn track_of(stroke: [Point]) -> Track { eased(stroke) else panic("that stroke is a tap") }
+
+pub fn straight(x1: F64, y1: F64, x2: F64, y2: F64) -> Track {
+  track_of([point(x1, y1), point(x2, y2)])
+}
+
+// The tracks that a sheet ends up with when each of these scribbles is sewn into it.
+pub fn sewn(scribbles: [List<(u8, u8)>]) -> List<Track> {
+  var tracks = List<Track>()
+  for corners in scribbles[..min(scribbles.size, 3)] {
+    wanted = eased(scribble(corners)) else continue
+    tracks.push(fitted(wanted, tracks) else continue)
+  }
+
+  tracks
 }

@@ -1,0 +1,38 @@
+import ./strokes { arc, sewn, straight, track_of, wave }
+
+test "a track that has room is left whole" {
+  wavy = track_of(wave(60.0, 300.0))
+  expect fitted(wavy, [straight(100.0, 100.0, 800.0, 100.0)]) == wavy
+}
+
+test "a track that crosses another keeps its longer side" {
+  upright = straight(300.0, 101.0, 300.0, 600.0)
+  spine = (fitted(straight(100.0, 300.0, 800.0, 300.0), [upright]) else panic("no room")).spine()
+
+  // The teeth are at 100, 107 and so on, and 359 is the first that's 56 past the upright.
+  expect (spine[0].x, spine[spine.size - 1].x) == (359.0, 800.0)
+}
+
+test "a track that lies along another has no room" {
+  first = straight(100.0, 300.0, 800.0, 300.0)
+  expect fitted(straight(200.0, 340.0, 700.0, 340.0), [first]) is none
+  expect fitted(straight(200.0, 360.0, 700.0, 360.0), [first]) is not none
+}
+
+test "a loop stops just short of its own start" {
+  spine = (fitted(track_of(arc(150.0, 1.2)), []) else panic("no room")).spine()
+  expect 55.0 < distance(spine[0], spine[spine.size - 1]) < 64.0
+}
+
+test "whatever is drawn, no two tapes touch and none leaves the card" (
+  scribbles: List<List<(u8, u8)>>,
+) {
+  spines = sewn(scribbles).map(Track.spine)
+  for a, first in spines {
+    for i, at in first {
+      expect 30.0 < at.x < 930.0 and 30.0 < at.y < 690.0
+      expect first[min(i + 10, first.size)..].all(other => distance(at, other) > 50.0)
+      expect spines[a + 1..].all(second => second.all(other => distance(at, other) > 50.0))
+    }
+  }
+}
