@@ -1,0 +1,170 @@
+// Works out how the cloth round each zipper can give way.
+//
+// From every tooth a rib runs out into the cloth on each side, like the bones of a fish. When the
+// zipper opens, cloth slides only along ribs, and the far end of each rib stays still. Ribs are cut
+// short so that no two cross, and that's why cloth never folds over itself or another zipper.
+import math { pi }
+import ./geometry { Point, card_height, card_width, toward }
+import ./track { Track, pitch, radians, tape_width }
+
+const longest_rib = 400.0
+
+// How far a rib may lean from square to its track, in radians.
+const steepest_lean = 0.9
+
+// The sides are those of someone who follows the slider as it opens.
+pub table Side | sign: F64 {
+  left         | -1.0
+  right        | 1.0
+}
+
+// The place of one tooth. `across` is the direction of its right rib, and the left one is opposite.
+pub data Station { at: Point, angle: F64, across: Point, left_reach: F64, right_reach: F64 }
+
+pub type Seam = List<Station>
+
+pub fn Station.reach(self, side: Side) -> F64 {
+  if side == :left { @left_reach } else { @right_reach }
+}
+
+data Rib { root: Point, direction: Point, reach: F64 }
+
+// The seams of all the zippers on one sheet, which have to share its cloth.
+pub fn seams_of(tracks: [Track]) -> List<Seam> {
+  var seams = tracks.map(unhindered)
+  cuts = seams.map(cut_along)
+  for edit seam in seams { shorten(edit seam, rib => reach_before_cuts(rib, cuts)) }
+  ribs =
+    seams.flat_map(seam => seam.flat_map(station => Side.all.map(side => rib_of(station, side))))
+  for edit seam in seams {
+    shorten(edit seam, rib => reach_before_ribs(rib, ribs))
+    even_out(edit seam)
+  }
+
+  seams
+}
+
+fn unhindered(track: Track) -> Seam {
+  headings = track.headings()
+  spine = track.spine()
+
+  // A tooth faces halfway between the step that arrives at it and the step that leaves.
+  angles = List.filled_by(spine.size, i => {
+    (radians(headings[i]) + radians(headings[min(i + 1, spine.size - 1)])) / 2.0
+  })
+
+  drifts = drift_of(angles)
+  List.filled_by(spine.size, i => Station {
+    at: spine[i],
+    angle: angles[i],
+    across: toward(drifts[i] + pi / 2.0),
+    left_reach: longest_rib,
+    right_reach: longest_rib,
+  })
+}
+
+// The track's general direction at each tooth. Ribs that were square to every wiggle would soon
+// meet each other, and a wavy zipper would hardly open.
+fn drift_of(angles: [F64]) -> List<F64> {
+  var drifts: List<F64> = copy angles
+  for _ in 0..40 {
+    drifts = blurred(drifts, 6)
+    for i, angle in angles {
+      drifts[i] = drifts[i].clamp(angle - steepest_lean, angle + steepest_lean)
+    }
+  }
+
+  blurred(drifts, 2)
+}
+
+fn rib_of(station: Station, side: Side) -> Rib {
+  Rib { root: station.at, direction: station.across * side.sign, reach: station.reach(side) }
+}
+
+fn shorten(edit seam: Seam, reach_of: fn(Rib) -> F64) {
+  for edit station in seam {
+    station.left_reach = reach_of(rib_of(station, :left))
+    station.right_reach = reach_of(rib_of(station, :right))
+  }
+}
+
+// The line of a zipper, out to the ends of its tapes.
+fn cut_along(seam: Seam) -> List<Point> {
+  (first, last) = (seam[0], seam[seam.size - 1])
+  var cut: List<Point> = [first.at - toward(first.angle) * tape_width]
+  for station in seam { cut.push(station.at) }
+  cut.push(last.at + toward(last.angle) * tape_width)
+  cut
+}
+
+// A rib stops at the card's edge, or halfway to a zipper, whose own ribs need the other half.
+fn reach_before_cuts(rib: Rib, cuts: [List<Point>]) -> F64 {
+  var reach = min(
+    distance_to_wall(rib.root.x, rib.direction.x, card_width),
+    distance_to_wall(rib.root.y, rib.direction.y, card_height),
+  )
+
+  for cut in cuts {
+    for i in 1..cut.size {
+      (out, along) = crossing(rib, cut[i - 1], cut[i] - cut[i - 1]) else continue
+      if out > pitch and 0.0 <= along <= 1.0 { reach = min(reach, out / 2.0) }
+    }
+  }
+
+  reach.clamp(0.0, rib.reach)
+}
+
+fn distance_to_wall(from: F64, speed: F64, far_wall: F64) -> F64 {
+  if speed == 0.0 { return F64.infinity() }
+  ((if speed > 0.0 { far_wall } else { 0.0 }) - from) / speed
+}
+
+// Where two ribs would cross, the one that has come further stops.
+fn reach_before_ribs(rib: Rib, others: [Rib]) -> F64 {
+  var reach = rib.reach
+  for other in others {
+    (out, along) = crossing(rib, other.root, other.direction) else continue
+    if 0.0 < along <= min(other.reach, out + 0.01) { reach = min(reach, max(out, 0.0)) }
+  }
+
+  reach
+}
+
+// How far out along a rib it meets a line, and how many times `direction` that is from `from`.
+fn crossing(rib: Rib, from: Point, direction: Point) -> (F64, F64)? {
+  slant = rib.direction.cross(direction)
+  if slant.abs() < 1e-9 { return none }
+  apart = from - rib.root
+  (apart.cross(direction) / slant, apart.cross(rib.direction) / slant)
+}
+
+// Shortens ribs until each is nearly as long as the next, so that the lips are smooth.
+fn even_out(edit seam: Seam) {
+  left = smooth_under(seam.map(station => station.left_reach))
+  right = smooth_under(seam.map(station => station.right_reach))
+  for i, edit station in seam {
+    (station.left_reach, station.right_reach) = (left[i], right[i])
+  }
+}
+
+fn smooth_under(limits: [F64]) -> List<F64> {
+  steepest = 1.2 * pitch
+  var values: List<F64> = copy limits
+  for i in 1..values.size { values[i] = min(values[i], values[i - 1] + steepest) }
+  for i in reverse 1..values.size { values[i - 1] = min(values[i - 1], values[i] + steepest) }
+
+  // Blurring spreads a value by six places, so each first drops to the lowest within six.
+  lowest = List.filled_by(values.size, i => around(values, i, 6).min() else values[i])
+  blurred(blurred(lowest, 3), 3)
+}
+
+fn blurred(values: [F64], radius: Int) -> List<F64> {
+  List.filled_by(values.size, i => {
+    near = around(values, i, radius)
+    near.sum() / F64(near.size)
+  })
+}
+
+fn around(values: [F64], middle: Int, radius: Int) -> [F64] {
+  values[max(middle - radius, 0)..min(middle + radius + 1, values.size)]
+}
