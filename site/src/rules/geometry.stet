@@ -72,3 +72,20 @@ pub fn distance_to_line(at: Point, line: [Point]) -> F64 {
 
   nearest
 }
+
+// Whether a point is inside a closed outline, by the even-odd rule that the sheets are clipped
+// with.
+pub fn encloses(outline: [Point], at: Point) -> Bool {
+  claim if outline.is_empty() { not result }
+
+  var is_inside = false
+  for i, to in outline {
+    from = outline[if i == 0 { outline.size - 1 } else { i - 1 }]
+    if (from.y > at.y) == (to.y > at.y) { continue }
+    if at.x < from.x + (to.x - from.x) * (at.y - from.y) / (to.y - from.y) {
+      is_inside = not is_inside
+    }
+  }
+
+  is_inside
+}

@@ -17,3 +17,11 @@ test "the distance to a line is to its side or to its end, whichever is nearer" 
 }
 
 expect Spot.nearest(point(-8.0, 900.0)) == Spot { x: 0, y: 720 }
+
+test "the notch in an outline is outside it" {
+  notched = [
+    point(0.0, 0.0), point(5.0, 8.0), point(10.0, 0.0), point(10.0, 10.0), point(0.0, 10.0),
+  ]
+  expect encloses(notched, point(1.0, 5.0)) and encloses(notched, point(9.0, 5.0))
+  expect not encloses(notched, point(5.0, 5.0)) and not encloses(notched, point(-1.0, 5.0))
+}
