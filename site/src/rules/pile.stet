@@ -1,0 +1,173 @@
+// The sheets as they lie on the table, with each slider wherever it has been pulled to.
+import ./geometry { Point, encloses }
+import ./seam { seams_of }
+import ./track { Track }
+import ./zipper { Zipper }
+
+// Sheets are numbered from 0 at the top, and a sheet's zippers in the order they were sewn.
+pub data Slider { sheet: Int, zipper: Int }
+
+pub type Layer { tracks: List<Track>, pub readonly zippers: List<Zipper> }
+
+// The first `lifted` sheets have been taken off, so that the maker can work on the next.
+pub type Pile { pub readonly layers: List<Layer> = [], pub readonly lifted: Size = 0 }
+
+// The openings in each of the sheets that lie over another.
+pub type Cover { sheets: List<List<List<Point>>> }
+
+pub fn Cover.shows(self, at: Point) -> Bool {
+  @sheets.all(openings => openings.any(opening => encloses(opening, at)))
+}
+
+pub fn Pile.new(sheets: [List<Track>]) -> Pile { Pile { layers: sheets.map(laid_shut) } }
+
+fn laid_shut(tracks: List<Track>) -> Layer {
+  Layer { tracks, zippers: seams_of(tracks).map(seam => Zipper(seam)) }
+}
+
+// Follows a change to the card. A sheet whose zippers have changed is laid again, with them shut.
+pub fn Pile.refit(edit self, sheets: [List<Track>]) {
+  @layers = List.filled_by(sheets.size, i => {
+    if @layers.get(i) is some(layer) and layer.tracks == sheets[i] {
+      layer
+    } else {
+      laid_shut(sheets[i])
+    }
+  })
+
+  @lift(@lifted)
+}
+
+// Takes off this many sheets, but never the last.
+pub fn Pile.lift(edit self, count: Int) { @lifted = count.clamp(0, max(@layers.size - 1, 0)) }
+
+pub fn Pile.has(self, slider: Slider) -> Bool {
+  0 <= slider.sheet < @layers.size and 0 <= slider.zipper < @layers[slider.sheet].zippers.size
+}
+
+pub fn Pile.zipper(self, slider: Slider) -> read Zipper {
+  require @has(slider)
+
+  @layers[slider.sheet].zippers[slider.zipper]
+}
+
+// Every slider on the sheets that are on the table, from the top down.
+pub fn Pile.sliders(self) -> List<Slider> {
+  var sliders = List<Slider>()
+  for sheet in @lifted..@layers.size {
+    for zipper in 0..@layers[sheet].zippers.size { sliders.push(Slider { sheet, zipper }) }
+  }
+
+  sliders
+}
+
+// A point of a sheet is uncovered if every sheet that lies over it is open at that point.
+spec fn Pile.is_uncovered(self, sheet: Int, at: Point) -> Bool {
+  @lifted <= sheet < @layers.size and every above in @lifted..sheet {
+    any zipper in @layers[above].zippers { zipper.shows(at) }
+  }
+}
+
+pub fn Pile.cover_of(self, sheet: Int) -> Cover {
+  require @lifted <= sheet < @layers.size
+  claim every at: Point { result.shows(at) == @is_uncovered(sheet, at) }
+
+  Cover { sheets: @layers[@lifted..sheet].map(layer => layer.zippers.map(Zipper.opening)) }
+}
+
+pub fn Pile.can_pull(self, slider: Slider) -> Bool {
+  claim result == (@has(slider) and @is_uncovered(slider.sheet, @zipper(slider).slider().at))
+
+  @has(slider)
+    and slider.sheet >= @lifted
+    and @cover_of(slider.sheet).shows(@zipper(slider).slider().at)
+}
+
+// The sheet that someone sees at this point.
+pub fn Pile.sheet_at(self, at: Point) -> Int {
+  var sheet: Int = @lifted
+  while sheet + 1 < @layers.size and @layers[sheet].zippers.any(zipper => zipper.shows(at)) {
+    sheet += 1
+  }
+
+  sheet
+}
+
+// Pulls a slider toward a tooth, and returns the tooth that it gets to. It stops early rather than
+// go under the cloth above.
+pub fn Pile.pull(edit self, slider: Slider, goal: Int) -> Int {
+  require @has(slider), 0 <= goal < @zipper(slider).seam.size
+  spec before = old self
+  spec seam = before.zipper(slider).seam
+  spec from = before.zipper(slider).parted
+  claim @has(slider) and @zipper(slider).parted == result
+  claim min(from, goal) <= result <= max(from, goal)
+
+  // A slider moves only if it's uncovered at the start, at the end and all the way between.
+  claim if result != from {
+    every tooth in min(from, result)..=max(from, result) {
+      before.is_uncovered(slider.sheet, seam[tooth].at)
+    }
+  }
+
+  // An uncovered slider does move, until it's at the goal or the next tooth is covered.
+  claim if result != goal and before.is_uncovered(slider.sheet, seam[from].at) {
+    not before.is_uncovered(
+      slider.sheet,
+      seam[if goal > from { result + 1 } else { result - 1 }].at,
+    )
+  }
+
+  // Nobody gets at a lower zipper through a sheet that's still shut.
+  claim every above in before.lifted..slider.sheet {
+    if before.layers[above].zippers.all(zipper => zipper.parted == 0) { result == from }
+  }
+
+  // No other zipper is touched.
+  claim every other: Slider {
+    if before.has(other) and other != slider {
+      @has(other) and identical(@zipper(other), before.zipper(other))
+    }
+  }
+
+  if not @can_pull(slider) { return @zipper(slider).parted }
+  cover = @cover_of(slider.sheet)
+  edit pulled = @layers[slider.sheet].zippers[slider.zipper]
+  pulled.slide_to(furthest_toward(goal, pulled, cover))
+  pulled.parted
+}
+
+fn furthest_toward(goal: Int, zipper: Zipper, cover: Cover) -> Int {
+  var tooth = zipper.parted
+  while tooth != goal {
+    next = if goal > tooth { tooth + 1 } else { tooth - 1 }
+    if not cover.shows(zipper.seam[next].at) { break }
+    tooth = next
+  }
+
+  tooth
+}
+
+// Lays a sheet again as it was sewn, so that it's flat to draw on.
+pub fn Pile.flatten(edit self, sheet: Int) {
+  for edit zipper in @layers[sheet].zippers {
+    zipper.slide_to(0)
+    zipper.settle()
+  }
+}
+
+pub fn Pile.is_at_rest(self) -> Bool { @layers.all(layer => layer.zippers.all(Zipper.is_at_rest)) }
+
+pub fn Pile.sway(edit self, seconds: F64) {
+  for edit layer in @layers {
+    for edit zipper in layer.zippers {
+      if not zipper.is_at_rest() { zipper.sway(seconds) }
+    }
+  }
+}
+
+pub fn Pile.settle(edit self) {
+  for edit layer in @layers {
+    for edit zipper in layer.zippers { zipper.settle() }
+  }
+}
