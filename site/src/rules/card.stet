@@ -1,0 +1,79 @@
+// A card as its maker made it. Where its sliders have been pulled to is in pile.stet.
+import ./clearance { fitted }
+import ./geometry { Spot }
+import ./supplies { Cloth, Gauge, Patch, Thread }
+import ./track { Track }
+
+// These limits keep a card quick to draw, whoever made its link.
+pub const most_sheets = 6
+pub const most_zippers = 8
+pub const most_marks = 300
+pub const most_spots = 500
+pub const most_letters = 40
+
+pub type Spots = List<Spot> where 1 <= it.size <= most_spots
+pub type Phrase = Text where 1 <= it.size <= 4 * most_letters
+
+pub type Shape = line(Spots) | patch(Patch, Spot) | words(Phrase, Spot)
+pub data Mark { shape: Shape, thread: Thread, gauge: Gauge }
+
+pub data Zip { track: Track, tape: Thread }
+
+pub data Sheet { key id: u8, cloth: Cloth, marks: List<Mark> = [], zips: List<Zip> = [] }
+  where marks.size <= most_marks and zips.size <= most_zippers
+
+// The sheets are in order from the top.
+pub data Card { sheets: List<Sheet> } where 1 <= sheets.size <= most_sheets and ids_differ(sheets)
+
+pub type Refusal = no_room | too_many_zippers | too_many_marks
+
+fn ids_differ(sheets: [Sheet]) -> Bool {
+  sheets.all(sheet => sheets.count(other => other.id == sheet.id) == 1)
+}
+
+pub fn Card.blank() -> Card {
+  Card { sheets: [Sheet { id: 0, cloth: :quilt }, Sheet { id: 1, cloth: :linen }] }
+}
+
+pub fn Sheet.tracks(self) -> List<Track> { @zips.map(zip => zip.track) }
+
+pub fn Card.tracks(self) -> List<List<Track>> { @sheets.map(Sheet.tracks) }
+
+pub fn Card.is_full(self) -> Bool { @sheets.size == most_sheets }
+
+// The part of a track that could be sewn into this sheet.
+pub fn Sheet.room_for(self, track: Track) -> Track {
+  if @zips.size == most_zippers { fail Refusal.too_many_zippers }
+  fitted(track, @tracks()) else fail Refusal.no_room
+}
+
+// A zipper in the bottom sheet would have nothing to show, so a new sheet is put under it.
+pub fn Card.sew(edit self, sheet: Int, zip: Zip) {
+  claim if fails { identical(self, old self) }
+
+  track = @sheets[sheet].room_for(zip.track)
+  @sheets[sheet].zips.push(Zip { ..zip, track })
+  if sheet == @sheets.size - 1 { @add_sheet() }
+}
+
+pub fn Card.draw(edit self, sheet: Int, take mark: Mark) {
+  claim if fails { identical(self, old self) }
+
+  if @sheets[sheet].marks.size == most_marks { fail Refusal.too_many_marks }
+  @sheets[sheet].marks.push(mark)
+}
+
+// Puts a sheet at the bottom, if there's room, in a cloth that the card doesn't have yet.
+pub fn Card.add_sheet(edit self) {
+  if @is_full() { return }
+  var id: u8 = 0
+  while @sheets.any(sheet => sheet.id == id) { id += 1 }
+  cloth = Cloth.all.first_where(cloth => @sheets.all(sheet => sheet.cloth != cloth))
+    else panic("there are more cloths than a card has sheets")
+  @sheets.push(Sheet { id, cloth })
+}
+
+// A card always keeps one sheet.
+pub fn Card.remove_sheet(edit self, id: u8) {
+  if @sheets.size > 1 { @sheets.retain(sheet => sheet.id != id) }
+}
