@@ -1,5 +1,5 @@
 // A zipper that has been laid, with its slider somewhere along it.
-import ./geometry { Point, angle_of, encloses }
+import ./geometry { Point, angle_of, encloses, point, toward }
 import ./sag { lip_at, resting_droop }
 import ./seam { Seam, Side, Station }
 
@@ -112,4 +112,9 @@ pub fn Zipper.settle(edit self) {
 
   @droop = resting_droop(@parted)
   @swing = 0.0
+}
+
+// The way that the slider's tab lies when nobody holds it, which is down and a little ahead.
+pub fn Zipper.hang(self) -> Point {
+  (toward(@slider().angle) * 0.7 + point(0.0, 1.0)).normalize_or_zero()
 }

@@ -1,4 +1,4 @@
-import ./geometry { distance, point, toward }
+import ./geometry { distance }
 import ./seam { seams_of }
 import ./strokes { arc, sewn, straight, track_of }
 import ./track { Track }

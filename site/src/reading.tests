@@ -1,0 +1,28 @@
+// Reads what the page has drawn back into numbers, for the page tests.
+import test_tabs { BrowserTab, css }
+import ./rules/geometry { Point, point }
+
+pub fn attribute_of(tab: BrowserTab, selector: Str, name: Str) -> Text {
+  tab.attribute(css(selector), name) else panic("{selector} has no {name}")
+}
+
+// The pairs of numbers in a path or a transform.
+pub fn points_in(text: Str) -> List<Point> {
+  var spaced = ""
+  for c in text.chars {
+    spaced.push_char(if c is '0'..='9' | '.' | '-' { c } else { ' ' })
+  }
+
+  numbers = spaced.words().list().filter_map(word => word.to_float())
+  List.filled_by(numbers.size / 2, i => point(numbers[2 * i], numbers[2 * i + 1]))
+}
+
+pub fn place_of(tab: BrowserTab, selector: Str) -> Point {
+  points_in(attribute_of(tab, selector, "transform"))[0]
+}
+
+// The teeth of the only zipper in a sheet, which is counted from 1.
+pub fn teeth_of(tab: BrowserTab, sheet: Int) -> List<Point> {
+  count = tab.count(css(".sheet-{sheet} .tooth"))
+  List.filled_by(count, i => place_of(tab, ".sheet-{sheet} .tooth:nth-child({i + 1})"))
+}

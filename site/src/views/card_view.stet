@@ -1,0 +1,34 @@
+// The card: its sheets, and the binding that holds them together.
+import ../rules/geometry { card_height, card_width }
+import ../state/desk
+import ./sheet_view { SheetView }
+import ./zipper_view { Brass }
+
+pub view CardView() {
+  <div class="cloth-card">
+    for position in desk.sheets_in_view.reversed() {
+      <SheetView
+        position={position}
+        sheet={desk.card.sheets[position]}
+        zippers={desk.pile.layers[position].zippers}
+      />
+    }
+    <svg class="surface" viewBox="0 0 {card_width} {card_height}" role="img" aria-label="The card">
+      <defs><Brass/></defs>
+      <Binding/>
+    </svg>
+  </div>
+}
+
+view Binding() {
+  <rect class="binding-shadow" width={card_width} height={card_height} rx="22"/>
+  <rect class="binding" width={card_width} height={card_height} rx="22"/>
+  <rect
+    class="binding-stitches"
+    x="7"
+    y="7"
+    width={card_width - 14.0}
+    height={card_height - 14.0}
+    rx="15"
+  />
+}

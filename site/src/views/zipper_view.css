@@ -1,0 +1,17 @@
+.tapes { fill: none; stroke-linejoin: round }
+.tape-shadow { stroke: #0003 }
+.tape-cord { stroke: #00000038; stroke-width: 21 }
+.tape-stitches { stroke: #fffc; stroke-width: 1.5; stroke-linecap: round }
+
+.tooth, .stop, .runner-body, .runner-bridge, .tab-plate {
+  fill: url(#brass);
+  stroke: #553610;
+  stroke-width: 0.7;
+  stroke-linejoin: round;
+}
+
+.runner-body, .runner-bridge, .tab-plate { stroke-width: 1.3 }
+.runner-bridge, .tab-plate { fill: url(#polished) }
+.tab { fill-rule: evenodd }
+.tab-shadow { fill: #0005 }
+.tab-grip { stroke: #8a6020; stroke-width: 1.4; stroke-linecap: round }
