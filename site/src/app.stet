@@ -1,5 +1,6 @@
+import widgets/toasts
 import ./views/card_view { CardView }
 
 view Page() {
-  <main class="stage"><CardView/></main>
+  <main class="stage"><CardView/><toasts.ToastList/></main>
 }

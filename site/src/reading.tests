@@ -26,3 +26,13 @@ pub fn teeth_of(tab: BrowserTab, sheet: Int) -> List<Point> {
   count = tab.count(css(".sheet-{sheet} .tooth"))
   List.filled_by(count, i => place_of(tab, ".sheet-{sheet} .tooth:nth-child({i + 1})"))
 }
+
+pub fn slider_of(tab: BrowserTab, sheet: Int) -> Point {
+  place_of(tab, ".sheet-{sheet} .runner-body")
+}
+
+pub fn percent_open(tab: BrowserTab, sheet: Int) -> Int {
+  attribute_of(tab, ".sheet-{sheet} .runner", "aria-valuenow").to_int() else panic("it's no number")
+}
+
+pub fn sheets_drawn(tab: BrowserTab) -> Int { tab.count(css(".sheet")) }

@@ -130,14 +130,16 @@ pub fn Pile.pull(edit self, slider: Slider, goal: Int) -> Int {
     }
   }
 
-  if not @can_pull(slider) { return @zipper(slider).parted }
-  cover = @cover_of(slider.sheet)
-  edit pulled = @layers[slider.sheet].zippers[slider.zipper]
-  pulled.slide_to(furthest_toward(goal, pulled, cover))
-  pulled.parted
+  tooth = @furthest(slider, goal)
+  @layers[slider.sheet].zippers[slider.zipper].slide_to(tooth)
+  tooth
 }
 
-fn furthest_toward(goal: Int, zipper: Zipper, cover: Cover) -> Int {
+// The tooth that a pull toward `goal` would get to.
+pub fn Pile.furthest(self, slider: Slider, goal: Int) -> Int {
+  zipper = @zipper(slider)
+  if not @can_pull(slider) { return zipper.parted }
+  cover = @cover_of(slider.sheet)
   var tooth = zipper.parted
   while tooth != goal {
     next = if goal > tooth { tooth + 1 } else { tooth - 1 }

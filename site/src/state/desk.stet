@@ -1,9 +1,17 @@
 // The card that's on the desk, and how far each of its zippers is open.
 import ../art/sample { sample_card }
-import ../rules/pile { Pile }
+import ../rules/pile { Pile, Slider }
+import ../rules/track { most_teeth }
+import ./notices
+
+// In teeth a second.
+const glide_speed = 120.0
 
 pub var card = sample_card()
 pub var pile = Pile(@card.tracks())
+
+// The sliders that are running by themselves, and the tooth that each is going to.
+var glides = Map<Slider, Int>()
 
 // The sheets that can be seen, from the top. There's no need to draw what's under a shut one.
 pub live sheets_in_view = in_view(@pile)
@@ -16,4 +24,50 @@ fn in_view(pile: Pile) -> List<Int> {
   }
 
   sheets
+}
+
+// Pulls a slider as far toward a tooth as it will go, and returns whether it got there.
+pub fn pull(slider: Slider, goal: Int) -> Bool {
+  _ = @glides.swap_remove(slider)
+  @pile.pull(slider, goal) == goal
+}
+
+// Sends a slider toward a tooth by itself.
+pub fn glide(slider: Slider, goal: Int) { @glides[slider] = goal }
+
+// Where a slider is going, or where it is if it's still.
+pub fn goal_of(slider: Slider) -> Int { @glides.get(slider) else @pile.zipper(slider).parted }
+
+pub live is_moving = not @glides.is_empty() or not @pile.is_at_rest()
+
+task animate {
+  run while @is_moving
+
+  is_calm = Window.matches_media("(prefers-reduced-motion: reduce)")
+  var last_frame = await Window.next_frame()
+  loop {
+    now = await Window.next_frame()
+
+    // A hidden tab gets no frames, so a long gap counts as a short one.
+    seconds = min(now - last_frame, 34.0) / 1000.0
+    last_frame = now
+    advance_glides(
+      if is_calm { most_teeth } else { (seconds * glide_speed).round().to_int_clamped(1, 9) }
+    )
+    if is_calm { @pile.settle() } else { @pile.sway(seconds) }
+  }
+}
+
+fn advance_glides(teeth: Int) {
+  for slider, goal in copy @glides {
+    from = @pile.zipper(slider).parted
+    next = goal.clamp(from - teeth, from + teeth)
+    reached = @pile.pull(slider, next)
+    if reached != next { tell_blocked() }
+    if reached != next or reached == goal { _ = @glides.swap_remove(slider) }
+  }
+}
+
+pub fn tell_blocked() {
+  notices.say("The cloth above is in the way. Open it further.")
 }

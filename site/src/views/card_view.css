@@ -1,5 +1,6 @@
 .cloth-card {
   position: relative;
+  isolation: isolate;
   aspect-ratio: 4 / 3;
   overflow: hidden;
   border-radius: 2.3% / 3.06%;
@@ -17,6 +18,9 @@
   touch-action: none;
   will-change: transform;
 }
+
+.cursor-open { cursor: grab }
+.cursor-closed { cursor: grabbing }
 
 .binding, .binding-shadow, .binding-stitches { fill: none }
 .binding { stroke: #f1e4c8; stroke-width: 26 }

@@ -1,19 +1,30 @@
 // The card: its sheets, and the binding that holds them together.
 import ../rules/geometry { card_height, card_width }
 import ../state/desk
+import ../state/hand
 import ./sheet_view { SheetView }
 import ./zipper_view { Brass }
 
 pub view CardView() {
   <div class="cloth-card">
-    for position in desk.sheets_in_view.reversed() {
+    for position in desk.sheets_in_view {
       <SheetView
         position={position}
         sheet={desk.card.sheets[position]}
         zippers={desk.pile.layers[position].zippers}
       />
     }
-    <svg class="surface" viewBox="0 0 {card_width} {card_height}" role="img" aria-label="The card">
+    <svg
+      class="surface cursor-{hand.cursor.name}"
+      viewBox="0 0 {card_width} {card_height}"
+      role="img"
+      aria-label="The card"
+      on.pointerdown={hand.press(event)}
+      on.pointermove={hand.move(event)}
+      on.pointerup={hand.release(event)}
+      on.pointercancel={hand.cancel(event)}
+      on.pointerleave={hand.leave()}
+    >
       <defs><Brass/></defs>
       <Binding/>
     </svg>

@@ -7,3 +7,7 @@
 }
 
 .lip-shadow { fill: none; stroke: #140a1e; stroke-opacity: 0.1; stroke-linejoin: round }
+
+.runner { outline: none }
+.halo { fill: #fff3; stroke: #fff; stroke-width: 4; opacity: 0 }
+.runner:focus-visible .halo { opacity: 1; filter: drop-shadow(0 0 2px #000) }

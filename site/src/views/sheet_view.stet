@@ -1,14 +1,21 @@
 // Draws one sheet. Each has its own <svg>, so that the browser repaints only the one that's moving.
 import ../rules/card { Sheet }
 import ../rules/geometry { angle_of, card_height, card_width }
+import ../rules/pile { Slider }
 import ../rules/zipper { Zipper }
+import ../state/desk
+import ../state/pulling
 import ./paths { path_round }
 import ./zipper_view { Runner, Tapes, Teeth }
 
 pub view SheetView(position: Int, sheet: Sheet, zippers: List<Zipper>) {
   live openings = zippers.map(zipper => path_round(zipper.opening())).join("")
 
-  <svg class="sheet sheet-{position + 1}" viewBox="0 0 {card_width} {card_height}">
+  <svg
+    class="sheet sheet-{position + 1}"
+    style.z-index={-1 - position}
+    viewBox="0 0 {card_width} {card_height}"
+  >
     <clipPath id="cloth-{position}">
       <path class="cut" clip-rule="evenodd" d="M0 0H{card_width}V{card_height}H0Z{@openings}"/>
     </clipPath>
@@ -19,13 +26,32 @@ pub view SheetView(position: Int, sheet: Sheet, zippers: List<Zipper>) {
     </g>
     for i, zipper in zippers key i { <Teeth zipper={zipper}/> }
     for i, zipper in zippers key i {
-      <Runner
-        at={zipper.slider().at}
-        angle={zipper.slider().angle}
-        tab_angle={angle_of(zipper.hang())}
-      />
+      <Handle slider={Slider { sheet: position, zipper: i }} zipper={zipper}/>
     }
   </svg>
+}
+
+// A slider, which the keyboard can work too. The pointer is handled by the card as a whole.
+view Handle(slider: Slider, zipper: Zipper) {
+  live is_free = desk.pile.can_pull(slider)
+  live hand = pulling.hand_on(slider)
+  live tab = if @hand is some(hand) { hand - zipper.slider().at } else { zipper.hang() }
+
+  <g
+    class="runner"
+    class.held={@hand is not none}
+    role="slider"
+    aria-label="Zipper {slider.zipper + 1} in sheet {slider.sheet + 1}"
+    aria-valuemin="0"
+    aria-valuemax="100"
+    aria-valuenow={(zipper.parted * 100).ceil_div(zipper.last())}
+    aria-disabled={not @is_free}
+    tabindex={if @is_free { 0 } else { -1 }}
+    on.keydown={if pulling.press_key(slider, event.key) { event.prevent_default() }}
+  >
+    <circle class="halo" cx={zipper.slider().at.x} cy={zipper.slider().at.y} r="34"/>
+    <Runner at={zipper.slider().at} angle={zipper.slider().angle} tab_angle={angle_of(@tab)}/>
+  </g>
 }
 
 // What the lips cast on the sheet below. A few faint lines look like a blur, and cost far less.

@@ -12,6 +12,7 @@
 
 .runner-body, .runner-bridge, .tab-plate { stroke-width: 1.3 }
 .runner-bridge, .tab-plate { fill: url(#polished) }
-.tab { fill-rule: evenodd }
+.tab { fill-rule: evenodd; transition: rotate 0.45s cubic-bezier(0.3, 1.8, 0.5, 1) }
+:global(.held) .tab { transition: none }
 .tab-shadow { fill: #0005 }
 .tab-grip { stroke: #8a6020; stroke-width: 1.4; stroke-linecap: round }

@@ -1,0 +1,30 @@
+// The things that a person does on the card, for the page tests.
+import test_tabs { BrowserTab, css, wait }
+import ./reading { slider_of }
+import ./rules/geometry { Point }
+
+pub fn surface() -> Text { css(".surface") }
+
+pub fn move_to(tab: BrowserTab, at: Point) { tab.point_at(surface(), at.x, at.y) }
+
+pub fn press_at(tab: BrowserTab, at: Point) {
+  move_to(tab, at)
+  tab.pointer_down()
+}
+
+pub fn drag(tab: BrowserTab, stroke: [Point]) {
+  press_at(tab, stroke[0])
+  for at in stroke[1..] { move_to(tab, at) }
+  tab.pointer_up()
+}
+
+// These two wait for the cloth to come to rest.
+pub fn pull_to(tab: BrowserTab, sheet: Int, to: Point) {
+  drag(tab, [slider_of(tab, sheet), to])
+  wait(2s)
+}
+
+pub fn tap_slider(tab: BrowserTab, sheet: Int) {
+  drag(tab, [slider_of(tab, sheet)])
+  wait(3s)
+}

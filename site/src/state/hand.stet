@@ -1,0 +1,53 @@
+// Follows one pointer over the card, and decides what it's doing.
+import ../rules/geometry { Point, card_width, point }
+import ../rules/grip { slider_near }
+import ../rules/pile { Slider }
+import ./desk
+import ./pulling
+
+pub type Cursor = plain | open | closed
+
+// The pointer that's pressed. Any other finger is ignored until this one lifts.
+var pressed: Int? = none
+var is_over_slider = false
+
+pub live cursor: Cursor = if pulling.is_holding {
+  :closed
+} else if @is_over_slider {
+  :open
+} else {
+  :plain
+}
+
+pub fn press(event: PointerEvent) {
+  if event.button != 0 or (@pressed is some(id) and id != event.id) { return }
+  @pressed = event.id
+  if slider_under(event) is some(slider) { pulling.take_hold(slider, place_of(event)) }
+}
+
+pub fn move(event: PointerEvent) {
+  if @pressed is none { @is_over_slider = slider_under(event) is not none }
+  if @pressed == event.id { pulling.drag(place_of(event)) }
+}
+
+pub fn release(event: PointerEvent) {
+  if @pressed != event.id { return }
+  @pressed = none
+  pulling.let_go()
+}
+
+pub fn cancel(event: PointerEvent) {
+  if @pressed != event.id { return }
+  @pressed = none
+  pulling.drop()
+}
+
+pub fn leave() { @is_over_slider = false }
+
+fn place_of(event: PointerEvent) -> Point { point(event.x, event.y) * (card_width / event.width) }
+
+// On a small screen a slider is smaller than a fingertip, so a finger gets more reach.
+fn slider_under(event: PointerEvent) -> Slider? {
+  pixels = if event.touch { 22.0 } else { 10.0 }
+  slider_near(desk.pile, place_of(event), max(24.0, pixels * card_width / event.width))
+}

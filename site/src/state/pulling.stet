@@ -1,0 +1,74 @@
+// Working a slider, by dragging it, tapping it or pressing keys.
+import ../rules/geometry { Point, distance }
+import ../rules/grip { tooth_toward }
+import ../rules/pile { Slider }
+import ./desk
+
+// A press that stays this close to where it began is a tap.
+const tap_radius = 9.0
+
+const teeth_per_key = 6
+
+data Grip {
+  slider: Slider,
+  pressed_at: Point,
+  hand: Point,
+
+  // From the slider to the hand, when it took hold.
+  offset: Point,
+  is_tap: Bool = true,
+}
+
+var grip: Grip? = none
+
+pub live is_holding = @grip is not none
+
+// Where the hand is, if it's dragging this slider.
+pub fn hand_on(slider: Slider) -> Point? {
+  if @grip is some(grip) and grip.slider == slider and not grip.is_tap { grip.hand } else { none }
+}
+
+pub fn take_hold(slider: Slider, at: Point) {
+  if not desk.pile.can_pull(slider) { return desk.tell_blocked() }
+  offset = at - desk.pile.zipper(slider).slider().at
+  @grip = Grip { slider, pressed_at: at, hand: at, offset }
+}
+
+pub fn drag(to: Point) {
+  held = @grip else return
+  if held.is_tap and distance(to, held.pressed_at) < tap_radius { return }
+  @grip = Grip { ..held, hand: to, is_tap: false }
+  goal = tooth_toward(desk.pile.zipper(held.slider), to - held.offset)
+  if not desk.pull(held.slider, goal) { desk.tell_blocked() }
+}
+
+pub fn let_go() {
+  if @grip is some(grip) and grip.is_tap { toggle(grip.slider) }
+  drop()
+}
+
+// Leaves the slider where it is.
+pub fn drop() { @grip = none }
+
+// Opens a zipper as far as it goes, or shuts one that can open no further.
+fn toggle(slider: Slider) {
+  zipper = desk.pile.zipper(slider)
+  is_opening = desk.goal_of(slider) > zipper.parted
+  is_stuck = zipper.parted > 0 and desk.pile.furthest(slider, zipper.last()) == zipper.parted
+  desk.glide(slider, if is_opening or is_stuck { 0 } else { zipper.last() })
+}
+
+// Returns whether the key is one that works a slider.
+pub fn press_key(slider: Slider, key: Str) -> Bool {
+  last = desk.pile.zipper(slider).last()
+  match key {
+    "ArrowRight" | "ArrowUp" => desk.glide(slider, min(desk.goal_of(slider) + teeth_per_key, last))
+    "ArrowLeft" | "ArrowDown" => desk.glide(slider, max(desk.goal_of(slider) - teeth_per_key, 0))
+    "End" => desk.glide(slider, last)
+    "Home" => desk.glide(slider, 0)
+    "Enter" | " " => toggle(slider)
+    else => return false
+  }
+
+  true
+}

@@ -1,0 +1,80 @@
+import test_tabs { css, open_tab, wait }
+import ../gestures { move_to, pull_to, surface, tap_slider }
+import ../reading { percent_open, sheets_drawn, slider_of, teeth_of }
+import ../rules/geometry { point }
+
+with test_tabs
+
+const blocked = "The cloth above is in the way. Open it further."
+
+test "the slider follows the hand, and only the teeth behind it part" {
+  tab = open_tab("/")
+  shut = teeth_of(tab, 1)
+  pull_to(tab, 1, shut[60])
+  teeth = teeth_of(tab, 1)
+  expect slider_of(tab, 1) == shut[60]
+  expect teeth[60..] == shut[60..]
+
+  // Going right, the left teeth are the upper ones.
+  for i in 4..56 {
+    expect if i % 2 == 0 { teeth[i].y < shut[i].y } else { teeth[i].y > shut[i].y }
+  }
+}
+
+test "shutting a zipper puts every tooth back, and hides the sheet below" {
+  tab = open_tab("/")
+  shut = teeth_of(tab, 1)
+  pull_to(tab, 1, point(950.0, 300.0))
+  expect (percent_open(tab, 1), sheets_drawn(tab)) == (100, 2)
+  pull_to(tab, 1, point(10.0, 380.0))
+  expect teeth_of(tab, 1) == shut and sheets_drawn(tab) == 1
+}
+
+test "a tap opens a zipper, and another shuts it" {
+  tab = open_tab("/")
+  tap_slider(tab, 1)
+  expect percent_open(tab, 1) == 100
+  tap_slider(tab, 1)
+  expect percent_open(tab, 1) == 0
+}
+
+test "a covered slider can't be dragged, or worked by the keyboard" {
+  tab = open_tab("/")
+  pull_to(tab, 1, point(400.0, 320.0))
+  pull_to(tab, 2, point(300.0, 350.0))
+  expect percent_open(tab, 2) == 0
+  expect tab.attribute(css(".sheet-2 .runner"), "tabindex") == "-1"
+  tab.press_in(css(".sheet-2 .runner"), "end")
+  wait(1s)
+  expect percent_open(tab, 2) == 0 and tab.is_visible(blocked)
+}
+
+test "the keyboard reaches the bottom sheet" {
+  tab = open_tab("/")
+  tab.focus(css(".sheet-1 .runner"))
+  tab.press("right")
+  tab.press("right")
+  tab.press("left")
+  wait(1s)
+  expect slider_of(tab, 1) == teeth_of(tab, 1)[6]
+  for _ in 0..3 {
+    tab.press("enter")
+    wait(3s)
+    tab.press("tab")
+  }
+
+  expect sheets_drawn(tab) == 4 and percent_open(tab, 3) == 100
+}
+
+test "an interrupted touch leaves the slider where it was, and a second finger does nothing" {
+  tab = open_tab("/")
+  teeth = teeth_of(tab, 1)
+  tab.finger_down(surface(), teeth[0].x, teeth[0].y)
+  tab.finger_move(surface(), teeth[30].x, teeth[30].y)
+  tab.finger_down(surface(), teeth[31].x, teeth[31].y, finger: 2)
+  tab.finger_move(surface(), teeth[80].x, teeth[80].y, finger: 2)
+  tab.cancel_touch()
+  wait(2s)
+  move_to(tab, teeth[90])
+  expect slider_of(tab, 1) == teeth[30]
+}
