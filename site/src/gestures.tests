@@ -1,7 +1,16 @@
 // The things that a person does on the card, for the page tests.
-import test_tabs { BrowserTab, css, wait }
+import test_tabs { BrowserTab, css, open_blank_tab, wait }
 import ./reading { slider_of }
 import ./rules/geometry { Point }
+
+// The cloth doesn't swing for someone who has asked for less motion, which saves a test many
+// frames.
+pub fn open_calm(address: Str = "/", browser: Str = "tab") -> BrowserTab {
+  tab = open_blank_tab(browser: browser)
+  tab.set_reduced_motion(true)
+  tab.visit(address)
+  tab
+}
 
 pub fn surface() -> Text { css(".surface") }
 

@@ -40,10 +40,16 @@ pub fn length_of(line: [Point]) -> F64 {
 
 // Points at equal steps along a line, from its first point to its last. No step is over `spacing`.
 pub fn resampled(line: [Point], spacing: F64) -> List<Point> {
+  divided(line, (length_of(line) / spacing).ceil().to_int_clamped(1, 10_000))
+}
+
+// The ends of a line, and the points that divide it into this many equal steps.
+pub fn divided(line: [Point], steps: Int) -> List<Point> {
+  require steps > 0
+  claim result.size == if line.is_empty() { 0 } else { steps + 1 }
+
   first = line.first() else return []
-  length = length_of(line)
-  steps = (length / spacing).ceil().to_int_clamped(1, 10_000)
-  step = length / F64(steps)
+  step = length_of(line) / F64(steps)
   var points: List<Point> = [first], walked = 0.0
   for i in 1..line.size {
     span = distance(line[i - 1], line[i])
@@ -54,7 +60,7 @@ pub fn resampled(line: [Point], spacing: F64) -> List<Point> {
     walked += span
   }
 
-  points.push(line[line.size - 1])
+  while points.size <= steps { points.push(line[line.size - 1]) }
   points
 }
 

@@ -26,10 +26,10 @@ pub fn lip_at(seam: [Station], index: Int, side: Side, parted: Int, droop: F64) 
 
 // This is 0 at the stop and at the slider, and 1 in the middle.
 fn lens(index: Int, parted: Int) -> F64 {
-  bulge = (pi * F64(index) / F64(parted)).sin().abs().pow(0.8)
+  bulge = (pi * F64(index) / F64(parted)).sin().abs().pow(0.85)
 
   // The lips run together into the slider, and out of the stop, without a kink.
-  bulge * ramp(F64(parted - index) / 8.0) * ramp(F64(index) / 4.0)
+  bulge * ramp(F64(parted - index) / 10.0) * ramp(F64(index) / 5.0)
 }
 
 fn ramp(x: F64) -> F64 {

@@ -1,5 +1,5 @@
 // A zipper that has been laid, with its slider somewhere along it.
-import ./geometry { Point, angle_of, encloses, point, toward }
+import ./geometry { Point, angle_of, divided, encloses, point, toward }
 import ./sag { lip_at, resting_droop }
 import ./seam { Seam, Side, Station }
 
@@ -51,6 +51,16 @@ pub fn Zipper.lip(self, side: Side) -> List<Point> {
   })
 }
 
+// The same line as the lip. Where a lip is stretched unevenly, its tape shares that out.
+pub fn Zipper.tape(self, side: Side) -> List<Point> {
+  claim result.size == @seam.size
+  claim every i in @parted..@seam.size { identical(result[i], @seam[i].at) }
+
+  lip = @lip(side)
+  if @parted == 0 { return lip }
+  divided(lip[..=@parted], @parted)[..@parted] + lip[@parted..]
+}
+
 pub fn Zipper.teeth(self) -> List<Tooth> {
   claim result.size == @seam.size
 
@@ -63,21 +73,21 @@ pub fn Zipper.teeth(self) -> List<Tooth> {
     identical(result[i].at, @seam[i].at) and identical(result[i].angle, @seam[i].angle)
   }
 
-  (left, right) = (@lip(:left), @lip(:right))
+  (left, right) = (@tape(:left), @tape(:right))
   List.filled_by(@seam.size, i => {
     if i % 2 == 0 { @tooth(i, :left, left) } else { @tooth(i, :right, right) }
   })
 }
 
-// A parted tooth stands square to its lip, so the teeth fan out wherever that bends.
-fn Zipper.tooth(self, index: Int, side: Side, lip: [Point]) -> Tooth {
+// A parted tooth stands square to its tape, so the teeth fan out wherever that bends.
+fn Zipper.tooth(self, index: Int, side: Side, tape: [Point]) -> Tooth {
   angle = if index < @parted {
-    angle_of(lip[index + 1] - lip[max(index - 1, 0)])
+    angle_of(tape[index + 1] - tape[max(index - 1, 0)])
   } else {
     @seam[index].angle
   }
 
-  Tooth { side, at: lip[index], angle }
+  Tooth { side, at: tape[index], angle }
 }
 
 // The outline of the gap between the lips.

@@ -1,6 +1,6 @@
 import ./geometry { distance }
 import ./seam { seams_of }
-import ./strokes { arc, sewn, straight, track_of }
+import ./strokes { arc, sewn, straight, track_of, wave }
 import ./track { Track }
 
 fn laid(track: Track) -> Zipper { Zipper(seams_of([track])[0]) }
@@ -36,6 +36,11 @@ test "teeth fan round a bend, each square to the radius" {
   for tooth in laid(track_of(arc(120.0, 0.5))).teeth()[8..45] {
     expect toward(tooth.angle).dot((tooth.at - point(480.0, 360.0)) / 120.0).abs() < 0.04
   }
+}
+
+test "the parted teeth of a wavy zipper are still evenly spaced" {
+  teeth = opened(laid(track_of(wave(50.0, 500.0))), 100).teeth()
+  for i in 2..100 { expect 14.0 < distance(teeth[i - 2].at, teeth[i].at) < 19.0 }
 }
 
 test "the lips overshoot, and then come to rest" {

@@ -1,6 +1,6 @@
 import test_tabs { css, open_tab, wait }
-import ../gestures { move_to, pull_to, surface, tap_slider }
-import ../reading { percent_open, sheets_drawn, slider_of, teeth_of }
+import ../gestures { move_to, open_calm, pull_to, surface, tap_slider }
+import ../reading { attribute_of, percent_open, points_in, sheets_drawn, slider_of, teeth_of }
 import ../rules/geometry { point }
 
 with test_tabs
@@ -8,7 +8,7 @@ with test_tabs
 const blocked = "The cloth above is in the way. Open it further."
 
 test "the slider follows the hand, and only the teeth behind it part" {
-  tab = open_tab("/")
+  tab = open_calm()
   shut = teeth_of(tab, 1)
   pull_to(tab, 1, shut[60])
   teeth = teeth_of(tab, 1)
@@ -22,7 +22,7 @@ test "the slider follows the hand, and only the teeth behind it part" {
 }
 
 test "shutting a zipper puts every tooth back, and hides the sheet below" {
-  tab = open_tab("/")
+  tab = open_calm()
   shut = teeth_of(tab, 1)
   pull_to(tab, 1, point(950.0, 300.0))
   expect (percent_open(tab, 1), sheets_drawn(tab)) == (100, 2)
@@ -31,7 +31,7 @@ test "shutting a zipper puts every tooth back, and hides the sheet below" {
 }
 
 test "a tap opens a zipper, and another shuts it" {
-  tab = open_tab("/")
+  tab = open_calm()
   tap_slider(tab, 1)
   expect percent_open(tab, 1) == 100
   tap_slider(tab, 1)
@@ -39,7 +39,7 @@ test "a tap opens a zipper, and another shuts it" {
 }
 
 test "a covered slider can't be dragged, or worked by the keyboard" {
-  tab = open_tab("/")
+  tab = open_calm()
   pull_to(tab, 1, point(400.0, 320.0))
   pull_to(tab, 2, point(300.0, 350.0))
   expect percent_open(tab, 2) == 0
@@ -50,7 +50,7 @@ test "a covered slider can't be dragged, or worked by the keyboard" {
 }
 
 test "the keyboard reaches the bottom sheet" {
-  tab = open_tab("/")
+  tab = open_calm()
   tab.focus(css(".sheet-1 .runner"))
   tab.press("right")
   tab.press("right")
@@ -67,7 +67,7 @@ test "the keyboard reaches the bottom sheet" {
 }
 
 test "an interrupted touch leaves the slider where it was, and a second finger does nothing" {
-  tab = open_tab("/")
+  tab = open_calm()
   teeth = teeth_of(tab, 1)
   tab.finger_down(surface(), teeth[0].x, teeth[0].y)
   tab.finger_move(surface(), teeth[30].x, teeth[30].y)
@@ -77,4 +77,30 @@ test "an interrupted touch leaves the slider where it was, and a second finger d
   wait(2s)
   move_to(tab, teeth[90])
   expect slider_of(tab, 1) == teeth[30]
+}
+
+test "opening a zipper distorts the print beside it, and shutting it restores the print" {
+  tab = open_calm()
+  flat = attribute_of(tab, ".sheet-1 .print path:first-child", "d")
+  tap_slider(tab, 1)
+  before = points_in(flat)
+  after = points_in(attribute_of(tab, ".sheet-1 .print path:first-child", "d"))
+  for i, at in before {
+    if at.x == 0.0 or at.y == 720.0 { expect after[i] == at }
+    if 400.0 < at.x < 560.0 and 370.0 < at.y < 420.0 { expect after[i].y > at.y + 100.0 }
+    if 400.0 < at.x < 560.0 and 240.0 < at.y < 290.0 { expect after[i].y < at.y - 70.0 }
+  }
+
+  tap_slider(tab, 1)
+  expect attribute_of(tab, ".sheet-1 .print path:first-child", "d") == flat
+}
+
+test "a tapped slider takes a moment to run, and can be caught on the way" {
+  set_time_limit(2m)
+  tab = open_tab("/")
+  tab.press_in(css(".sheet-1 .runner"), "enter")
+  wait(300ms)
+  expect 15 < percent_open(tab, 1) < 45
+  pull_to(tab, 1, point(150.0, 340.0))
+  expect 5 < percent_open(tab, 1) < 15
 }

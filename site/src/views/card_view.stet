@@ -25,10 +25,17 @@ pub view CardView() {
       on.pointercancel={hand.cancel(event)}
       on.pointerleave={hand.leave()}
     >
-      <defs><Brass/></defs>
+      <defs><Brass/><Weave/></defs>
       <Binding/>
     </svg>
   </div>
+}
+
+view Weave() {
+  <pattern id="weave" width="5" height="5" patternUnits="userSpaceOnUse">
+    <path d="M0 1.25h2.5M2.5 3.75H5" stroke="white" stroke-opacity="0.09" stroke-width="1.4"/>
+    <path d="M3.75 0v2.5M1.25 2.5V5" stroke="black" stroke-opacity="0.07" stroke-width="1.4"/>
+  </pattern>
 }
 
 view Binding() {

@@ -6,6 +6,8 @@
   will-change: transform;
 }
 
+.fold-shade { fill: #140a1e1c }
+.fold-light { fill: #ffffff1c }
 .lip-shadow { fill: none; stroke: #140a1e; stroke-opacity: 0.1; stroke-linejoin: round }
 
 .runner { outline: none }

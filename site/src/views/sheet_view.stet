@@ -1,15 +1,23 @@
 // Draws one sheet. Each has its own <svg>, so that the browser repaints only the one that's moving.
+import ../art/folds { crescents }
+import ../art/prints { print_of }
 import ../rules/card { Sheet }
 import ../rules/geometry { angle_of, card_height, card_width }
 import ../rules/pile { Slider }
+import ../rules/warp { Warp }
 import ../rules/zipper { Zipper }
 import ../state/desk
 import ../state/pulling
+import ./artwork { Artwork }
 import ./paths { path_round }
 import ./zipper_view { Runner, Tapes, Teeth }
 
 pub view SheetView(position: Int, sheet: Sheet, zippers: List<Zipper>) {
   live openings = zippers.map(zipper => path_round(zipper.opening())).join("")
+  live seams = zippers.map(zipper => zipper.seam)
+  live warp = Warp(zippers)
+  live cloth = sheet.cloth
+  live print = print_of(@cloth)
 
   <svg
     class="sheet sheet-{position + 1}"
@@ -21,8 +29,11 @@ pub view SheetView(position: Int, sheet: Sheet, zippers: List<Zipper>) {
     </clipPath>
     <Shadow openings={@openings}/>
     <g clip-path="url(#cloth-{position})">
-      <rect class="ground" width={card_width} height={card_height} fill={sheet.cloth.ground}/>
+      <rect class="ground" width={card_width} height={card_height} fill={@cloth.ground}/>
+      <g class="print"><Artwork figures={@print} seams={@seams} warp={@warp}/></g>
+      for i, zipper in zippers key i { <Folds zipper={zipper}/> }
       for i, zipper in zippers key i { <Tapes zipper={zipper} tape={sheet.zips[i].tape}/> }
+      <rect width={card_width} height={card_height} fill="url(#weave)"/>
     </g>
     for i, zipper in zippers key i { <Teeth zipper={zipper}/> }
     for i, zipper in zippers key i {
@@ -52,6 +63,15 @@ view Handle(slider: Slider, zipper: Zipper) {
     <circle class="halo" cx={zipper.slider().at.x} cy={zipper.slider().at.y} r="34"/>
     <Runner at={zipper.slider().at} angle={zipper.slider().angle} tab_angle={angle_of(@tab)}/>
   </g>
+}
+
+view Folds(zipper: Zipper) {
+  for i, depth in [0.04, 0.085, -0.045] key i {
+    <path
+      class={if depth > 0.0 { "fold-shade" } else { "fold-light" }}
+      d={crescents(zipper, depth).map(outline => path_round(outline)).join("")}
+    />
+  }
 }
 
 // What the lips cast on the sheet below. A few faint lines look like a blur, and cost far less.

@@ -28,7 +28,7 @@ pub view Tapes(zipper: Zipper, tape: Thread) {
 fn to_tape_ends(zipper: Zipper, side: Side) -> List<Point> {
   (first, last) = (zipper.seam[0], zipper.seam[zipper.last()])
   var line: List<Point> = [first.at - toward(first.angle) * tape_width]
-  line.extend(zipper.lip(side))
+  line.extend(zipper.tape(side))
   line.push(last.at + toward(last.angle) * tape_width)
   line
 }

@@ -1,0 +1,54 @@
+import ./geometry { distance, point }
+import ./seam { seams_of }
+import ./strokes { sewn, straight }
+import ./track { Track }
+
+// Where these points go when each zipper is pulled this much of the way.
+fn warped(points: [Point], tracks: [Track], fraction: F64) -> List<Point> {
+  seams = seams_of(tracks)
+  var zippers = seams.map(seam => Zipper(seam))
+  for edit zipper in zippers {
+    zipper.slide_to((F64(zipper.last()) * fraction).round().to_int_clamped())
+    zipper.settle()
+  }
+
+  warp = Warp(zippers)
+  points.map(at => warp.moved(pinned(at, seams)))
+}
+
+fn level() -> List<Track> { [straight(130.0, 360.0, 830.0, 360.0)] }
+
+test "artwork moves away from the opening, and more the nearer it is" {
+  points = [350.0, 200.0, 20.0, 370.0, 520.0, 700.0].map(y => point(480.0, y))
+  moved = warped(points, level(), 1.0)
+  drops = List.filled_by(6, i => moved[i].y - points[i].y)
+  expect drops[0] < -100.0 and drops[0] < drops[1] < drops[2] < 0.0 and drops[2] > -10.0
+  expect drops[3] > 170.0 and drops[3] > drops[4] > drops[5] > 0.0 and drops[5] < 10.0
+}
+
+test "artwork stays still ahead of the slider, and everywhere while the zipper is shut" {
+  ahead = [point(600.0, 350.0), point(900.0, 360.0), point(60.0, 360.0)]
+  expect warped(ahead, level(), 0.5) == ahead
+  expect warped([point(300.0, 350.0)], level(), 0.0) == [point(300.0, 350.0)]
+}
+
+test "whatever is sewn, the cloth along a rib stays in order, and goes with its own lip" (
+  scribbles: List<List<(u8, u8)>>,
+) {
+  tracks = sewn(scribbles)
+  for seam in seams_of(tracks) {
+    station = seam[seam.size / 2]
+    for side in Side.all {
+      outward = station.across * side.sign
+      rib = List.filled_by(
+        19,
+        i => station.at + outward * (station.reach(side) * F64(i + 1) / 20.0),
+      )
+      moved = warped(rib, tracks, 1.0)
+      for i in 1..rib.size {
+        expect (moved[i] - moved[i - 1]).dot(outward) > 0.0
+        expect distance(moved[i], station.at) <= station.reach(side) + 0.01
+      }
+    }
+  }
+}
