@@ -39,3 +39,12 @@ pub fn ring(center: Point, sides: Int, radius: fn(Int) -> F64) -> List<Point> {
     center + toward((F64(i) / F64(sides) - 0.25) * tau) * radius(i % sides)
   })
 }
+
+// A figure that was drawn round the origin, at its place and size on the card.
+pub fn Figure.placed(self, center: Point, scale: F64) -> Figure {
+  Figure {
+    ..self,
+    lines: @lines.map(line => supple(line.map(at => center + at * scale), 7.0)),
+    paint: if @paint is :line(width) { :line(width * scale) } else { :fill },
+  }
+}

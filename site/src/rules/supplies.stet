@@ -29,7 +29,7 @@ pub table Thread | label: Str  | color: Literal {
 pub table Gauge | label: Str | line: F64 | patch: F64 | letter: F64 {
   small         | "Small"    | 4.0       | 50.0       | 26.0
   medium        | "Medium"   | 9.0       | 96.0       | 44.0
-  large         | "Large"    | 20.0      | 170.0      | 76.0
+  large         | "Large"    | 20.0      | 170.0      | 70.0
 }
 
 pub table Patch | label: Str {

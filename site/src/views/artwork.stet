@@ -1,8 +1,29 @@
 // Draws figures where the cloth has carried them.
 import ../art/figure { Figure }
+import ../art/marks { look_of }
+import ../rules/card { Mark }
 import ../rules/seam { Seam }
 import ../rules/warp { Warp, pinned }
-import ./paths { path_along }
+import ./paths { path_along, placed }
+
+pub view MarkView(mark: Mark, seams: List<Seam>, warp: Warp) {
+  live look = look_of(mark)
+
+  <g class="mark">
+    if mark.shape is :words(phrase, _) { <desc>{phrase}</desc> }
+    match @look {
+      :drawn(figures) => <Artwork figures={figures} seams={seams} warp={warp}/>
+      :typed(phrase, setting) => <text
+        class="typed"
+        transform={placed(warp.moved(pinned(setting.center, seams)), 0.0)}
+        font-size={1.3 * setting.height}
+        fill={mark.thread.color}
+      >
+        {phrase}
+      </text>
+    }
+  </g>
+}
 
 pub view Artwork(figures: List<Figure>, seams: List<Seam>, warp: Warp) {
   for i, figure in figures key i { <Warped figure={figure} seams={seams} warp={warp}/> }

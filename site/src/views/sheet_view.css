@@ -8,7 +8,7 @@
 
 .fold-shade { fill: #140a1e1c }
 .fold-light { fill: #ffffff1c }
-.lip-shadow { fill: none; stroke: #140a1e; stroke-opacity: 0.1; stroke-linejoin: round }
+.lip-shadow { fill: none; stroke: #140a1e; stroke-opacity: 0.075; stroke-linejoin: round }
 
 .runner { outline: none }
 .halo { fill: #fff3; stroke: #fff; stroke-width: 4; opacity: 0 }

@@ -8,7 +8,7 @@ import ../rules/warp { Warp }
 import ../rules/zipper { Zipper }
 import ../state/desk
 import ../state/pulling
-import ./artwork { Artwork }
+import ./artwork { Artwork, MarkView }
 import ./paths { path_round }
 import ./zipper_view { Runner, Tapes, Teeth }
 
@@ -31,6 +31,7 @@ pub view SheetView(position: Int, sheet: Sheet, zippers: List<Zipper>) {
     <g clip-path="url(#cloth-{position})">
       <rect class="ground" width={card_width} height={card_height} fill={@cloth.ground}/>
       <g class="print"><Artwork figures={@print} seams={@seams} warp={@warp}/></g>
+      for i, mark in sheet.marks key i { <MarkView mark={mark} seams={@seams} warp={@warp}/> }
       for i, zipper in zippers key i { <Folds zipper={zipper}/> }
       for i, zipper in zippers key i { <Tapes zipper={zipper} tape={sheet.zips[i].tape}/> }
       <rect width={card_width} height={card_height} fill="url(#weave)"/>
@@ -77,6 +78,6 @@ view Folds(zipper: Zipper) {
 // What the lips cast on the sheet below. A few faint lines look like a blur, and cost far less.
 view Shadow(openings: Text) {
   <g class="lip-shadow" transform="translate(0 6)">
-    for width in [12, 20, 29, 39, 50] { <path d={openings} stroke-width={width}/> }
+    for width in [10, 16, 22, 29, 36, 44] { <path d={openings} stroke-width={width}/> }
   </g>
 }
