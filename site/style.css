@@ -4,12 +4,16 @@
 
 :root {
   color-scheme: light;
+  --font-heading: "Iowan Old Style", Palatino, Georgia, serif;
   --mat: #1c4541;
   --paper: #fbf5e9;
 }
 
 /* The page is a cutting mat. */
+html { background: var(--mat) }
+
 body {
+  min-height: 100dvh;
   margin: 0;
   background:
     radial-gradient(ellipse at 50% 40%, #ffffff14, #00000040),
@@ -18,4 +22,64 @@ body {
     var(--mat);
 }
 
-.stage { width: 960px; margin: 2rem auto }
+h1 { color: var(--paper); font: italic 700 1.65rem var(--font-heading); letter-spacing: 0 }
+
+/* The card is as large as will fit, with a line of help under it. */
+.stage {
+  grid-area: stage;
+  align-self: stretch;
+  container-type: size;
+}
+
+.stage > .cloth-card { width: min(100cqw, (100cqh - 3.6rem) * 4 / 3); margin-inline: auto }
+
+.hint { margin: 1.2rem 0 0; color: var(--paper); font-size: 1rem; text-align: center; text-wrap: balance }
+
+.panel {
+  display: grid;
+  gap: 0.9rem;
+  max-height: 100%;
+  overflow-y: auto;
+  padding: 0.85rem;
+  border-radius: 12px;
+  outline: 1.5px dashed #c9b48c;
+  outline-offset: -5px;
+  background: var(--paper);
+  box-shadow: 0 6px 18px #0005;
+}
+
+.panel fieldset { min-width: 0; margin: 0; padding: 0; border: 0 }
+
+.panel :is(legend, h2) {
+  margin: 0 0 0.4rem;
+  padding: 0;
+  color: #6f5d3f;
+  font: 700 0.72rem var(--font-sans);
+  letter-spacing: 0.07em;
+  text-transform: uppercase;
+}
+
+.swatch {
+  width: 100%;
+  min-width: 0;
+  height: auto;
+  min-height: 0;
+  aspect-ratio: 1;
+  padding: 0;
+  overflow: hidden;
+  border: 1px solid #0003;
+}
+
+.swatch[aria-pressed="true"] { box-shadow: 0 0 0 2px var(--paper), 0 0 0 4px #3a2f1d }
+
+/* Notices keep to the foot of the page, and never get between a hand and the card. */
+.toasts { --toasts-inset: auto 0 0.5rem 0; margin-inline: auto; pointer-events: none }
+.toast { pointer-events: none }
+.toast button { pointer-events: auto }
+
+@media (max-width: 860px) {
+  h1 { font-size: 1.25rem }
+  .stage { container-type: normal }
+  .stage > .cloth-card { width: min(100%, 118dvh) }
+  .hint { min-height: 2.8em; margin-top: 0.9rem; font-size: 0.9rem; line-height: 1.4 }
+}

@@ -1,6 +1,33 @@
+import widgets/shortcuts { Command }
 import widgets/toasts
-import ./views/card_view { CardView }
+import widgets/tooltips
+import ./state/desk
+import ./state/hand
+import ./views/workshop { Workshop }
+
+type Shortcut = undo | redo | let_go
+
+const commands: List<Command<Shortcut>> = [
+  Command { id: :undo, label: "Undo", keys: "mod+z" },
+  Command { id: :redo, label: "Redo", keys: "mod+shift+z" },
+  Command { id: :redo, label: "Redo", keys: "mod+y" },
+  Command { id: :let_go, label: "Give up a stroke", keys: "escape" },
+]
+
+var keys = shortcuts.Listener()
+
+fn run(shortcut: Shortcut) {
+  match shortcut {
+    :undo => desk.undo()
+    :redo => desk.redo()
+    :let_go => hand.abandon()
+  }
+}
 
 view Page() {
-  <main class="stage"><CardView/><toasts.ToastList/></main>
+  <div on.keydown={if @keys.press(event, commands) is some(shortcut) { run(shortcut) }}>
+    <Workshop/>
+    <toasts.ToastList/>
+    <tooltips.Tooltips/>
+  </div>
 }

@@ -2,6 +2,7 @@
 import test_tabs { BrowserTab, css, open_blank_tab, wait }
 import ./reading { slider_of }
 import ./rules/geometry { Point }
+import ./rules/strokes { through }
 
 // The cloth doesn't swing for someone who has asked for less motion, which saves a test many
 // frames.
@@ -26,6 +27,8 @@ pub fn drag(tab: BrowserTab, stroke: [Point]) {
   for at in stroke[1..] { move_to(tab, at) }
   tab.pointer_up()
 }
+
+pub fn draw(tab: BrowserTab, corners: [(F64, F64)]) { drag(tab, through(corners)) }
 
 // These two wait for the cloth to come to rest.
 pub fn pull_to(tab: BrowserTab, sheet: Int, to: Point) {

@@ -36,3 +36,8 @@ pub fn percent_open(tab: BrowserTab, sheet: Int) -> Int {
 }
 
 pub fn sheets_drawn(tab: BrowserTab) -> Int { tab.count(css(".sheet")) }
+
+// These two need the sheet to be in view.
+pub fn zippers_in(tab: BrowserTab, sheet: Int) -> Int { tab.count(css(".sheet-{sheet} .runner")) }
+
+pub fn marks_on(tab: BrowserTab, sheet: Int) -> Int { tab.count(css(".sheet-{sheet} .mark")) }

@@ -9,6 +9,8 @@ pub data Slider { sheet: Int, zipper: Int }
 
 pub type Layer { tracks: List<Track>, pub readonly zippers: List<Zipper> }
 
+pub fn Layer.is_shut(self) -> Bool { @zippers.all(zipper => zipper.parted == 0) }
+
 // The first `lifted` sheets have been taken off, so that the maker can work on the next.
 pub type Pile { pub readonly layers: List<Layer> = [], pub readonly lifted: Size = 0 }
 

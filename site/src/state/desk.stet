@@ -1,7 +1,10 @@
 // The card that's on the desk, and how far each of its zippers is open.
+import extra/undo as history
 import ../art/sample { sample_card }
+import ../rules/card { Card }
 import ../rules/pile { Pile, Slider }
 import ../rules/track { most_teeth }
+import ./hand
 import ./notices
 
 // In teeth a second.
@@ -9,6 +12,11 @@ const glide_speed = 120.0
 
 pub var card = sample_card()
 pub var pile = Pile(@card.tracks())
+
+var steps = history.History<Card>.new(max_steps: 200)
+
+pub live can_undo = @steps.can_undo()
+pub live can_redo = @steps.can_redo()
 
 // The sliders that are running by themselves, and the tooth that each is going to.
 var glides = Map<Slider, Int>()
@@ -20,10 +28,37 @@ fn in_view(pile: Pile) -> List<Int> {
   var sheets = List<Int>()
   for sheet in pile.lifted..pile.layers.size {
     sheets.push(sheet)
-    if pile.layers[sheet].zippers.all(zipper => zipper.parted == 0) { break }
+    if pile.layers[sheet].is_shut() { break }
   }
 
   sheets
+}
+
+// Makes a change to the card, as one step for Undo.
+pub fn change_to(take changed: Card) {
+  if changed == @card { return }
+  @steps.record(replace(edit @card, changed))
+  follow_card()
+}
+
+pub fn undo() {
+  if @steps.undo(edit @card) { follow_card() }
+}
+
+pub fn redo() {
+  if @steps.redo(edit @card) { follow_card() }
+}
+
+// Whatever was being held or was running may have gone with the change, so it's all let go.
+fn follow_card() {
+  hand.abandon()
+  @glides.clear()
+  @pile.refit(@card.tracks())
+}
+
+pub fn flatten(sheet: Int) {
+  @glides.retain((slider, _) => slider.sheet != sheet)
+  if not @pile.layers[sheet].is_shut() { @pile.flatten(sheet) }
 }
 
 // Pulls a slider as far toward a tooth as it will go, and returns whether it got there.

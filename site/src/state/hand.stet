@@ -3,6 +3,7 @@ import ../rules/geometry { Point, card_width, point }
 import ../rules/grip { slider_near }
 import ../rules/pile { Slider }
 import ./desk
+import ./making
 import ./pulling
 
 pub type Cursor = plain | open | closed
@@ -21,25 +22,38 @@ pub live cursor: Cursor = if pulling.is_holding {
 
 pub fn press(event: PointerEvent) {
   if event.button != 0 or (@pressed is some(id) and id != event.id) { return }
+  abandon()
   @pressed = event.id
-  if slider_under(event) is some(slider) { pulling.take_hold(slider, place_of(event)) }
+  if slider_under(event) is some(slider) {
+    pulling.take_hold(slider, place_of(event))
+  } else {
+    making.begin(place_of(event))
+  }
 }
 
 pub fn move(event: PointerEvent) {
   if @pressed is none { @is_over_slider = slider_under(event) is not none }
-  if @pressed == event.id { pulling.drag(place_of(event)) }
+  if @pressed != event.id { return }
+  pulling.drag(place_of(event))
+  making.extend(place_of(event))
 }
 
 pub fn release(event: PointerEvent) {
   if @pressed != event.id { return }
   @pressed = none
   pulling.let_go()
+  making.finish()
 }
 
 pub fn cancel(event: PointerEvent) {
-  if @pressed != event.id { return }
+  if @pressed == event.id { abandon() }
+}
+
+// Ends whatever the pointer was doing, and adds nothing to the card.
+pub fn abandon() {
   @pressed = none
   pulling.drop()
+  making.drop()
 }
 
 pub fn leave() { @is_over_slider = false }

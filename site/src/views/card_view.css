@@ -19,6 +19,7 @@
   will-change: transform;
 }
 
+.cursor-plain { cursor: crosshair }
 .cursor-open { cursor: grab }
 .cursor-closed { cursor: grabbing }
 

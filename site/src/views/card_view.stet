@@ -2,6 +2,7 @@
 import ../rules/geometry { card_height, card_width }
 import ../state/desk
 import ../state/hand
+import ./draft_view { DraftView }
 import ./sheet_view { SheetView }
 import ./zipper_view { Brass }
 
@@ -14,6 +15,7 @@ pub view CardView() {
         zippers={desk.pile.layers[position].zippers}
       />
     }
+    <DraftView/>
     <svg
       class="surface cursor-{hand.cursor.name}"
       viewBox="0 0 {card_width} {card_height}"

@@ -21,7 +21,7 @@ pub view SheetView(position: Int, sheet: Sheet, zippers: List<Zipper>) {
 
   <svg
     class="sheet sheet-{position + 1}"
-    style.z-index={-1 - position}
+    style.z-index={-2 - 2 * position}
     viewBox="0 0 {card_width} {card_height}"
   >
     <clipPath id="cloth-{position}">
