@@ -1,6 +1,6 @@
 // What each mark on a sheet looks like.
 import ../rules/card { Mark }
-import ../rules/geometry { Point, Spot, length_of, point, resampled }
+import ../rules/geometry { Point, Spot, distance, length_of, point, resampled }
 import ../rules/supplies { Thread }
 import ./figure { Figure, stitches, stroked, supple }
 import ./lettering { Setting, lettered, setting_of }
@@ -25,8 +25,9 @@ pub fn look_of(mark: Mark) -> Look {
 fn smoothed(stroke: [Point]) -> List<Point> {
   var line: List<Point> = [stroke[0]]
   for i in 1..stroke.size {
-    line.push(stroke[i - 1].mix(stroke[i], 0.25))
-    line.push(stroke[i - 1].mix(stroke[i], 0.75))
+    cut = min(0.25, 6.0 / max(distance(stroke[i - 1], stroke[i]), 1.0))
+    line.push(stroke[i - 1].mix(stroke[i], cut))
+    line.push(stroke[i - 1].mix(stroke[i], 1.0 - cut))
   }
 
   line.push(stroke[stroke.size - 1])

@@ -32,7 +32,7 @@ pub fn press(event: PointerEvent) {
 }
 
 pub fn move(event: PointerEvent) {
-  if @pressed is none { @is_over_slider = slider_under(event) is not none }
+  if @pressed is none { return hover(event) }
   if @pressed != event.id { return }
   pulling.drag(place_of(event))
   making.extend(place_of(event))
@@ -56,7 +56,15 @@ pub fn abandon() {
   making.drop()
 }
 
-pub fn leave() { @is_over_slider = false }
+fn hover(event: PointerEvent) {
+  @is_over_slider = slider_under(event) is not none
+  making.hover(if @is_over_slider or event.touch { none } else { place_of(event) })
+}
+
+pub fn leave() {
+  @is_over_slider = false
+  making.hover(none)
+}
 
 fn place_of(event: PointerEvent) -> Point { point(event.x, event.y) * (card_width / event.width) }
 

@@ -1,46 +1,95 @@
 // Adding to the card. A stroke goes on whichever sheet shows where it starts, so a zipper that's
 // drawn inside an open one is sewn into the sheet below.
-import ../rules/card { Refusal, Zip, most_marks, most_zippers }
+import ../rules/card { Mark, Phrase, Refusal, Shape, Zip, most_marks, most_zippers }
 import ../rules/easing { eased }
-import ../rules/geometry { Point, distance }
+import ../rules/geometry { Point, Spot, distance }
+import ../rules/thinning { thinned }
 import ./desk
 import ./kit
 import ./notices
 
 // A hand that has moved less than this adds no point to its stroke.
-const shortest_step = 4.0
+const shortest_step = 3.0
 
 pub data Stroke { sheet: Int, points: List<Point> }
 
+pub type Draft = zip(Zip) | mark(Mark)
+
 pub var stroke: Stroke? = none
 
-// The zipper that the stroke would become if the hand were lifted now.
-pub live draft_zip: Zip? = zip_from(@stroke)
+// Where a mouse is, while it isn't pressed.
+var hovered: Point? = none
 
-fn zip_from(drawn: Stroke?) -> Zip? {
-  Stroke { sheet, points } = try drawn
-  track = desk.card.sheets[sheet].room_for(try eased(points)) catch _ { return none }
-  Zip { track, tape: kit.thread }
+// A patch or a phrase shows under the mouse before it's put down, as if that were a stroke.
+pub live trial: Stroke? = if @stroke is none and kit.tool is :patch | :words {
+  @hovered.map(stroke_from)
+} else {
+  @stroke
 }
 
+// What would be added if the hand were lifted now.
+pub live draft: Draft? = if @trial is some(trial) { draft_of(trial) } else { none }
+
+fn stroke_from(at: Point) -> Stroke { Stroke { sheet: desk.pile.sheet_at(at), points: [at] } }
+
+fn Stroke.end(self) -> Point { @points[@points.size - 1] }
+
+fn draft_of(drawn: Stroke) -> Draft? {
+  if kit.tool != :zipper { return :mark(try mark_of(drawn)) }
+  track = desk.card.sheets[drawn.sheet].room_for(try eased(drawn.points)) catch _ { return none }
+  :zip(Zip { track, tape: kit.thread })
+}
+
+fn mark_of(drawn: Stroke) -> Mark? {
+  shape: Shape = match kit.tool {
+    :yarn => :line(thinned(drawn.points))
+    :patch => :patch(kit.patch, Spot.nearest(drawn.end()))
+    :words => :words(try Phrase.of(kit.phrase.trim()), Spot.nearest(drawn.end()))
+    :zipper => return none
+  }
+
+  Mark { shape, thread: kit.thread, gauge: kit.gauge }
+}
+
+pub fn hover(at: Point?) { @hovered = at }
+
 pub fn begin(at: Point) {
-  @stroke = Stroke { sheet: desk.pile.sheet_at(at), points: [at] }
+  @stroke = stroke_from(at)
+  flatten_under_draft()
 }
 
 pub fn extend(to: Point) {
-  if edit @stroke is some(stroke)
-      and distance(to, stroke.points[stroke.points.size - 1]) >= shortest_step {
+  if edit @stroke is some(stroke) and distance(to, stroke.end()) >= shortest_step {
     stroke.points.push(to)
   }
 
-  if @stroke is some(stroke) and @draft_zip is not none { desk.flatten(stroke.sheet) }
+  flatten_under_draft()
 }
 
-pub fn drop() { @stroke = none }
+// What's drawn has to land where the hand put it, so its sheet can't be hanging open.
+fn flatten_under_draft() {
+  if @stroke is some(stroke) and @draft is not none { desk.flatten(stroke.sheet) }
+}
+
+pub fn drop() {
+  @stroke = none
+  @hovered = none
+}
 
 pub fn finish() {
   drawn = @stroke.take() else return
-  sew(drawn) catch refusal { notices.say(excuse(refusal)) }
+  {
+    if kit.tool == :zipper { sew(drawn) } else { decorate(drawn) }
+  } catch refusal {
+    notices.say(excuse(refusal))
+  }
+}
+
+fn decorate(drawn: Stroke) {
+  mark = mark_of(drawn) else return notices.say("Type your words first.")
+  var card = desk.card
+  card.draw(drawn.sheet, mark)
+  desk.change_to(card)
 }
 
 fn sew(drawn: Stroke) {

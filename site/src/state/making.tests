@@ -1,6 +1,8 @@
 import test_tabs { css, wait }
 import ../gestures { draw, move_to, open_calm, press_at, surface, tap_slider }
-import ../reading { attribute_of, percent_open, place_of, sheets_drawn, zippers_in }
+import ../reading {
+  attribute_of, marks_on, percent_open, place_of, points_in, sheets_drawn, zippers_in,
+}
 import ../rules/geometry { point }
 
 with test_tabs
@@ -79,4 +81,50 @@ test "Undo takes a zipper away even while it's being pulled, and Redo brings it 
   expect zippers_in(tab, 1) == 1 and tab.is_disabled("Undo")
   tab.click("Redo")
   expect zippers_in(tab, 1) == 2 and tab.is_disabled("Redo")
+}
+
+// A mark's first path is its shadow.
+const newest_mark = ".sheet-1 .mark:nth-of-type(11) path:nth-of-type(2)"
+
+test "yarn lies where it was drawn, in the chosen color and size" {
+  tab = open_calm()
+  for choice in ["Yarn", "Sky", "Large"] { tab.click(choice) }
+  draw(tab, along_the_foot)
+  line = points_in(attribute_of(tab, newest_mark, "d"))
+  expect (line[0], line[line.size - 1]) == (point(200.0, 640.0), point(760.0, 640.0))
+  expect attribute_of(tab, newest_mark, "stroke") == "#74bdec"
+  expect attribute_of(tab, newest_mark, "stroke-width") == "20"
+}
+
+test "a patch shows under the mouse, and goes where the press ends" {
+  tab = open_calm()
+  for choice in ["Patch", "Sparkle"] { tab.click(choice) }
+  move_to(tab, point(300.0, 250.0))
+  expect (tab.count(css(".draft .mark")), marks_on(tab, 1)) == (1, 9)
+  draw(tab, [(300.0, 250.0), (500.0, 260.0)])
+
+  // A sparkle's outline starts at its top, and a medium one is 96 high.
+  expect points_in(attribute_of(tab, newest_mark, "d"))[0] == point(500.0, 212.0)
+  tab.hover("Yarn")
+  expect (tab.count(css(".draft .mark")), marks_on(tab, 1)) == (0, 10)
+}
+
+test "words need typing first, and those that can't be embroidered are still shown" {
+  tab = open_calm()
+  tab.click("Words")
+  tab.type("Your words", "  ")
+  draw(tab, [(480.0, 640.0)])
+  expect tab.is_visible("Type your words first.") and marks_on(tab, 1) == 9
+  tab.type("Your words", "Hi Mum")
+  draw(tab, [(480.0, 640.0)])
+  tab.type("Your words", "生日快乐")
+  draw(tab, [(480.0, 60.0)])
+  expect marks_on(tab, 1) == 11 and tab.texts(css(".sheet-1 text")) == ["生日快乐"]
+}
+
+test "a slider can be pulled whichever tool is in hand" {
+  tab = open_calm()
+  tab.click(each("Yarn", "Patch", "Words"))
+  tap_slider(tab, 1)
+  expect (percent_open(tab, 1), marks_on(tab, 1)) == (100, 9)
 }

@@ -25,6 +25,8 @@ pub view MarkView(mark: Mark, seams: List<Seam>, warp: Warp) {
   </g>
 }
 
+pub view FlatMark(mark: Mark) { <MarkView mark={mark} seams={[]} warp={Warp([])}/> }
+
 pub view Artwork(figures: List<Figure>, seams: List<Seam>, warp: Warp) {
   for i, figure in figures key i { <Warped figure={figure} seams={seams} warp={warp}/> }
 }

@@ -1,4 +1,5 @@
 .draft { position: absolute; inset: 0; width: 100%; height: 100%; will-change: transform }
+.hovering { opacity: 0.55 }
 
 .chalk {
   fill: none;

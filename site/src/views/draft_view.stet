@@ -3,16 +3,28 @@ import ../rules/card { Zip }
 import ../rules/geometry { angle_of, card_height, card_width }
 import ../rules/seam { seams_of }
 import ../rules/zipper { Zipper }
+import ../state/kit
 import ../state/making
+import ./artwork { FlatMark }
 import ./paths { path_along }
 import ./zipper_view { Runner, Tapes, Teeth }
 
 pub view DraftView() {
-  stroke = making.stroke else return
+  trial = making.trial else return
 
-  <svg class="draft" style.z-index={-1 - 2 * stroke.sheet} viewBox="0 0 {card_width} {card_height}">
-    <path class="chalk" d={path_along(stroke.points)}/>
-    if making.draft_zip is some(zip) { <DraftZipper zip={zip}/> }
+  <svg
+    class="draft"
+    class.hovering={making.stroke is none}
+    style.z-index={-1 - 2 * trial.sheet}
+    viewBox="0 0 {card_width} {card_height}"
+  >
+    if kit.tool == :zipper { <path class="chalk" d={path_along(trial.points)}/> }
+    if making.draft is some(draft) {
+      match draft {
+        :zip(zip) => <DraftZipper zip={zip}/>
+        :mark(mark) => <FlatMark mark={mark}/>
+      }
+    }
   </svg>
 }
 

@@ -12,8 +12,21 @@
   background-image: repeating-linear-gradient(165deg, #0000 0 2px, #00000018 2px 3px);
 }
 
+.patches { display: grid; grid-template-columns: repeat(4, 1fr); gap: 6px }
+.patches .swatch { background: #d8c9a8 }
+.patches svg { width: 100%; height: 100% }
+
+input { width: 100%; min-width: 0 }
+
+.gauges { display: flex; width: 100% }
+.gauges button { flex: 1; padding: 0 }
+.dot { width: 5px; aspect-ratio: 1; border-radius: 50%; background: currentColor }
+.dot-medium { width: 10px }
+.dot-large { width: 17px }
+
 @media (max-width: 860px) {
   .tools { grid-auto-flow: column; grid-auto-columns: 1fr }
   .tools button { flex-direction: column; gap: 2px; height: auto; padding: 0.45rem 0; font-size: 0.8rem }
+  .patches { grid-template-columns: repeat(8, minmax(0, 3rem)) }
   .threads { grid-template-columns: repeat(10, minmax(0, 2.4rem)); gap: 5px }
 }

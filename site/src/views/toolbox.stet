@@ -1,7 +1,10 @@
 // The tools, and the settings of the one that's in hand.
 import icons { Icon }
-import ../rules/supplies { Thread }
+import ../rules/card { Mark, most_letters }
+import ../rules/geometry { Spot }
+import ../rules/supplies { Gauge, Patch, Thread }
 import ../state/kit { Tool }
+import ./artwork { FlatMark }
 
 pub view Toolbox() {
   <section class="panel toolbox" aria-label="Tools">
@@ -13,13 +16,19 @@ pub view Toolbox() {
         </button>
       }
     </div>
+    if kit.tool == :patch { <Patches/> }
+    if kit.tool == :words { <PhraseField/> }
     <Threads/>
+    if kit.tool != :zipper { <Gauges/> }
   </section>
 }
 
 view ToolIcon(tool: Tool) {
   match tool {
     :zipper => <Icon name={icons.spline}/>
+    :yarn => <Icon name={icons.pencil}/>
+    :patch => <Icon name={icons.heart}/>
+    :words => <Icon name={icons.type}/>
   }
 }
 
@@ -38,6 +47,58 @@ view Threads() {
           style.background-color={thread.color}
           on.click={kit.pick_thread(thread)}
         ></button>
+      }
+    </div>
+  </fieldset>
+}
+
+view Patches() {
+  <div class="patches" role="group" aria-label="Patches">
+    for patch in Patch.all {
+      <button
+        class="swatch"
+        aria-label={patch.label}
+        aria-pressed={kit.patch == patch}
+        on.click={kit.pick_patch(patch)}
+      >
+        <svg viewBox="0 0 64 64" aria-hidden="true">
+          <FlatMark
+            mark={Mark {
+              shape: :patch(patch, Spot { x: 32, y: 32 }),
+              thread: kit.thread,
+              gauge: :small,
+            }}
+          />
+        </svg>
+      </button>
+    }
+  </div>
+}
+
+view PhraseField() {
+  <input
+    aria-label="Your words"
+    placeholder="Happy birthday!"
+    autocomplete="off"
+    autofocus
+    maxlength={most_letters}
+    value={kit.phrase}
+    on.input={kit.write(value)}
+  />
+}
+
+view Gauges() {
+  <fieldset>
+    <legend>"Size"</legend>
+    <div class="segmented gauges">
+      for gauge in Gauge.all {
+        <button
+          aria-label={gauge.label}
+          aria-pressed={kit.gauge == gauge}
+          on.click={kit.pick_gauge(gauge)}
+        >
+          <span class="dot dot-{gauge.name}"></span>
+        </button>
       }
     </div>
   </fieldset>
