@@ -41,3 +41,15 @@ pub fn sheets_drawn(tab: BrowserTab) -> Int { tab.count(css(".sheet")) }
 pub fn zippers_in(tab: BrowserTab, sheet: Int) -> Int { tab.count(css(".sheet-{sheet} .runner")) }
 
 pub fn marks_on(tab: BrowserTab, sheet: Int) -> Int { tab.count(css(".sheet-{sheet} .mark")) }
+
+pub fn words_on(tab: BrowserTab, sheet: Int) -> List<Text> {
+  var phrases = List<Text>()
+  for i in 0..marks_on(tab, sheet) {
+    if tab.attribute(css(".sheet-{sheet} .mark:nth-of-type({i + 2})"), "aria-label")
+        is some(phrase) {
+      phrases.push(phrase)
+    }
+  }
+
+  phrases
+}

@@ -25,6 +25,9 @@ pub data Sheet { key id: u8, cloth: Cloth, marks: List<Mark> = [], zips: List<Zi
 // The sheets are in order from the top.
 pub data Card { sheets: List<Sheet> } where 1 <= sheets.size <= most_sheets and ids_differ(sheets)
 
+// One of a sheet's zippers or marks, by its position.
+pub type Piece = zip(Int) | mark(Int)
+
 pub type Refusal = no_room | too_many_zippers | too_many_marks
 
 fn ids_differ(sheets: [Sheet]) -> Bool {
@@ -61,6 +64,13 @@ pub fn Card.draw(edit self, sheet: Int, take mark: Mark) {
 
   if @sheets[sheet].marks.size == most_marks { fail Refusal.too_many_marks }
   @sheets[sheet].marks.push(mark)
+}
+
+pub fn Card.unpick(edit self, sheet: Int, piece: Piece) {
+  match piece {
+    :zip(index) => _ = @sheets[sheet].zips.remove(index)
+    :mark(index) => _ = @sheets[sheet].marks.remove(index)
+  }
 }
 
 // Puts a sheet at the bottom, if there's room, in a cloth that the card doesn't have yet.

@@ -1,5 +1,6 @@
-// Adding to the card. A stroke goes on whichever sheet shows where it starts, so a zipper that's
-// drawn inside an open one is sewn into the sheet below.
+// Changing the card by hand. A stroke goes on whichever sheet shows where it starts, so a zipper
+// that's drawn inside an open one is sewn into the sheet below.
+import ../art/picking { piece_at }
 import ../rules/card { Mark, Phrase, Refusal, Shape, Zip, most_marks, most_zippers }
 import ../rules/easing { eased }
 import ../rules/geometry { Point, Spot, distance }
@@ -45,7 +46,7 @@ fn mark_of(drawn: Stroke) -> Mark? {
     :yarn => :line(thinned(drawn.points))
     :patch => :patch(kit.patch, Spot.nearest(drawn.end()))
     :words => :words(try Phrase.of(kit.phrase.trim()), Spot.nearest(drawn.end()))
-    :zipper => return none
+    :zipper | :unpick => return none
   }
 
   Mark { shape, thread: kit.thread, gauge: kit.gauge }
@@ -79,7 +80,11 @@ pub fn drop() {
 pub fn finish() {
   drawn = @stroke.take() else return
   {
-    if kit.tool == :zipper { sew(drawn) } else { decorate(drawn) }
+    match kit.tool {
+      :zipper => sew(drawn)
+      :yarn | :patch | :words => decorate(drawn)
+      :unpick => unpick(drawn.end())
+    }
   } catch refusal {
     notices.say(excuse(refusal))
   }
@@ -89,6 +94,14 @@ fn decorate(drawn: Stroke) {
   mark = mark_of(drawn) else return notices.say("Type your words first.")
   var card = desk.card
   card.draw(drawn.sheet, mark)
+  desk.change_to(card)
+}
+
+fn unpick(at: Point) {
+  sheet = desk.pile.sheet_at(at)
+  piece = piece_at(desk.card.sheets[sheet], desk.pile.layers[sheet].zippers, at) else return
+  var card = desk.card
+  card.unpick(sheet, piece)
   desk.change_to(card)
 }
 

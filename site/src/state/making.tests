@@ -1,7 +1,7 @@
 import test_tabs { css, wait }
 import ../gestures { draw, move_to, open_calm, press_at, surface, tap_slider }
 import ../reading {
-  attribute_of, marks_on, percent_open, place_of, points_in, sheets_drawn, zippers_in,
+  attribute_of, marks_on, percent_open, place_of, points_in, sheets_drawn, words_on, zippers_in,
 }
 import ../rules/geometry { point }
 
@@ -127,4 +127,29 @@ test "a slider can be pulled whichever tool is in hand" {
   tab.click(each("Yarn", "Patch", "Words"))
   tap_slider(tab, 1)
   expect (percent_open(tab, 1), marks_on(tab, 1)) == (100, 9)
+}
+
+test "Unpick takes out just the thing that's pressed, and nothing from bare cloth" {
+  tab = open_calm()
+  tab.click("Unpick")
+  draw(tab, [(480.0, 680.0)])
+  expect tab.is_disabled("Undo")
+  draw(tab, [(335.0, 170.0)])
+  expect words_on(tab, 1) == ["FOR YOU"] and marks_on(tab, 1) == 8
+  draw(tab, [(480.0, 330.0)])
+  expect (zippers_in(tab, 1), marks_on(tab, 1)) == (0, 8)
+  tab.click("Undo")
+  expect (zippers_in(tab, 1), marks_on(tab, 1)) == (1, 8)
+}
+
+test "Unpick finds things where the open cloth has carried them, and through the opening" {
+  tab = open_calm()
+  tab.click("Unpick")
+  tap_slider(tab, 1)
+
+  // These words lie at 500 while the sheet is flat.
+  draw(tab, [(430.0, 600.0)])
+  expect words_on(tab, 1) == ["SOMETHING"]
+  draw(tab, [(490.0, 475.0)])
+  expect (marks_on(tab, 1), marks_on(tab, 2)) == (8, 3)
 }

@@ -9,8 +9,7 @@ import ./paths { path_along, placed }
 pub view MarkView(mark: Mark, seams: List<Seam>, warp: Warp) {
   live look = look_of(mark)
 
-  <g class="mark">
-    if mark.shape is :words(phrase, _) { <desc>{phrase}</desc> }
+  <g class="mark" aria-label={if mark.shape is :words(phrase, _) { phrase }}>
     match @look {
       :drawn(figures) => <Artwork figures={figures} seams={seams} warp={warp}/>
       :typed(phrase, setting) => <text

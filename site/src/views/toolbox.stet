@@ -18,8 +18,8 @@ pub view Toolbox() {
     </div>
     if kit.tool == :patch { <Patches/> }
     if kit.tool == :words { <PhraseField/> }
-    <Threads/>
-    if kit.tool != :zipper { <Gauges/> }
+    if kit.tool != :unpick { <Threads/> }
+    if kit.tool is :yarn | :patch | :words { <Gauges/> }
   </section>
 }
 
@@ -29,6 +29,7 @@ view ToolIcon(tool: Tool) {
     :yarn => <Icon name={icons.pencil}/>
     :patch => <Icon name={icons.heart}/>
     :words => <Icon name={icons.type}/>
+    :unpick => <Icon name={icons.scissors}/>
   }
 }
 
