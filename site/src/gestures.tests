@@ -13,6 +13,13 @@ pub fn open_calm(address: Str = "/", browser: Str = "tab") -> BrowserTab {
   tab
 }
 
+pub fn open_blank_card() -> BrowserTab {
+  tab = open_calm()
+  tab.click("New")
+  tab.click("Blank card")
+  tab
+}
+
 pub fn surface() -> Text { css(".surface") }
 
 pub fn move_to(tab: BrowserTab, at: Point) { tab.point_at(surface(), at.x, at.y) }

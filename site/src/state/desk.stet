@@ -37,23 +37,39 @@ fn in_view(pile: Pile) -> List<Int> {
 // Makes a change to the card, as one step for Undo.
 pub fn change_to(take changed: Card) {
   if changed == @card { return }
-  @steps.record(replace(edit @card, changed))
-  follow_card()
+  @steps.record(@card)
+  lay_out(changed)
 }
 
 pub fn undo() {
-  if @steps.undo(edit @card) { follow_card() }
+  var earlier = @card
+  if @steps.undo(edit earlier) { lay_out(earlier) }
 }
 
 pub fn redo() {
-  if @steps.redo(edit @card) { follow_card() }
+  var later = @card
+  if @steps.redo(edit later) { lay_out(later) }
 }
 
-// Whatever was being held or was running may have gone with the change, so it's all let go.
-fn follow_card() {
+// The maker stays with the sheet that they were working on, wherever that has moved to.
+fn lay_out(take card: Card) {
+  top = @card.sheets[@pile.lifted].id
+  @card = card
+  @pile.refit(@card.tracks())
+  lift(@card.sheets.find_where(sheet => sheet.id == top) else @pile.lifted)
+}
+
+// Takes off the sheets above this one. Whatever was held or running may have gone, so it's let go.
+pub fn lift(sheet: Int) {
   hand.abandon()
   @glides.clear()
-  @pile.refit(@card.tracks())
+  @pile.lift(sheet)
+}
+
+// Puts every sheet back, with its zippers shut.
+pub fn put_back() {
+  lift(0)
+  for sheet in 0..@pile.layers.size { flatten(sheet) }
 }
 
 pub fn flatten(sheet: Int) {

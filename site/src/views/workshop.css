@@ -2,7 +2,7 @@
   display: grid;
   grid-template:
     "header header header" auto
-    "tools stage sheets" minmax(0, 1fr) / 11.75rem minmax(0, 1fr) 12.5rem;
+    "tools stage sheets" minmax(0, 1fr) / 11.75rem minmax(0, 1fr) 13.25rem;
   gap: 0.75rem 1.1rem;
   align-items: start;
   height: 100dvh;

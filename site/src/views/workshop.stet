@@ -1,8 +1,13 @@
 // The screen on which a card is made.
 import icons { Icon }
+import widgets/menus { Menu, MenuItem }
+import ../art/sample { sample_card }
+import ../rules/card { Card }
 import ../state/desk
 import ../state/kit
+import ../state/sheets
 import ./card_view { CardView }
+import ./sheet_list { SheetList }
 import ./toolbox { Toolbox }
 
 pub view Workshop() {
@@ -27,11 +32,17 @@ pub view Workshop() {
       >
         <Icon name={icons.redo_2}/>
       </button>
+      <Menu>
+        view label() { "New" }
+        <MenuItem on.click={sheets.start_over(Card.blank())}>"Blank card"</MenuItem>
+        <MenuItem on.click={sheets.start_over(sample_card())}>"Sample card"</MenuItem>
+      </Menu>
     </header>
     <main class="stage">
       <CardView/>
       <p class="hint">{kit.tool.hint}</p>
     </main>
     <Toolbox/>
+    <SheetList/>
   </div>
 }
