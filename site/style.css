@@ -31,9 +31,11 @@ h1 { color: var(--paper); font: italic 700 1.65rem var(--font-heading); letter-s
   container-type: size;
 }
 
-.stage > .cloth-card { width: min(100cqw, (100cqh - 3.6rem) * 4 / 3); margin-inline: auto }
+.stage > .cloth-card { width: min(100cqw, (100cqh - 4.2rem) * 4 / 3); margin-inline: auto }
 
 .hint { margin: 1.2rem 0 0; color: var(--paper); font-size: 1rem; text-align: center; text-wrap: balance }
+
+.hint small { display: block; color: #f7d98a; font-size: 0.875em }
 
 .panel {
   display: grid;

@@ -2,6 +2,7 @@
 import extra/undo as history
 import ../art/sample { sample_card }
 import ../rules/card { Card }
+import ../rules/outlook { Outlook }
 import ../rules/pile { Pile, Slider }
 import ../rules/track { most_teeth }
 import ./hand
@@ -12,6 +13,9 @@ const glide_speed = 120.0
 
 pub var card = sample_card()
 pub var pile = Pile(@card.tracks())
+
+live tracks = @card.tracks()
+pub live outlook = Outlook(@tracks)
 
 var steps = history.History<Card>.new(max_steps: 200)
 

@@ -4,6 +4,7 @@ import ../art/picking { piece_at }
 import ../rules/card { Mark, Phrase, Refusal, Shape, Zip, most_marks, most_zippers }
 import ../rules/easing { eased }
 import ../rules/geometry { Point, Spot, distance }
+import ../rules/pile { Slider }
 import ../rules/thinning { thinned }
 import ./desk
 import ./kit
@@ -118,7 +119,11 @@ fn sew(drawn: Stroke) {
     notices.say("Zippers can't cross or leave the cloth, so that one stops short.")
   }
 
+  slider = Slider { sheet: drawn.sheet, zipper: card.sheets[drawn.sheet].zips.size - 1 }
   desk.change_to(card)
+  if desk.outlook.is_stuck(slider) {
+    notices.say("The sheets above hide that slider, so your friend can't pull it.")
+  }
 }
 
 fn excuse(refusal: Refusal) -> Text {

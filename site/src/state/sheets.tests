@@ -1,6 +1,7 @@
 import test_tabs { BrowserTab, css, wait }
 import ../gestures { draw, open_blank_card, open_calm, tap_slider }
-import ../reading { attribute_of, percent_open, words_on, zippers_in }
+import ../reading { attribute_of, percent_open, points_in, words_on, zippers_in }
+import ../rules/geometry { encloses, point }
 
 with test_tabs
 
@@ -55,6 +56,7 @@ test "a sheet that's moved down the stack is still the one being worked on" {
 
 test "a zipper in the bottom sheet of a blank card gets a sheet under it" {
   tab = open_blank_card()
+  draw(tab, [(100.0, 340.0), (860.0, 340.0)])
   tab.click("Sheet 2")
   draw(tab, [(200.0, 360.0), (760.0, 360.0)])
   expect zippers_in(tab, 2) == 1 and tab.is_visible("There's a new sheet under that zipper.")
@@ -63,7 +65,28 @@ test "a zipper in the bottom sheet of a blank card gets a sheet under it" {
 
 test "Undo brings back a card that was replaced" {
   tab = open_blank_card()
-  expect captions(tab) == ["0 zippers", "0 zippers"]
+  expect captions(tab) == ["0 zippers", "No way in"]
   tab.click("Undo")
   expect words_on(tab, 1) == ["SOMETHING", "FOR YOU"]
+}
+
+test "the maker is warned of a slider that a friend could never pull" {
+  tab = open_blank_card()
+  draw(tab, [(200.0, 340.0), (760.0, 340.0)])
+  tab.click("Sheet 2")
+  draw(tab, [(80.0, 360.0), (880.0, 360.0)])
+  expect tab.is_visible("The sheets above hide that slider, so your friend can't pull it.")
+  expect captions(tab) == ["Lifted off", "1 slider hidden", "No way in"]
+}
+
+test "the bright part of a lower sheet is just what the open zipper above it shows" {
+  tab = open_calm()
+  tap_slider(tab, 1)
+  expect tab.count(css(".veil")) == 0
+  cut = attribute_of(tab, ".sheet-1 .cut", "d")
+  tap_slider(tab, 1)
+  tab.click("Sheet 2")
+  expect attribute_of(tab, "#hidden path", "d") == cut and tab.count(css(".veil")) == 1
+  opening = points_in(cut.cut('Z').1 else "")
+  expect encloses(opening, point(480.0, 450.0)) and not encloses(opening, point(480.0, 100.0))
 }

@@ -4,6 +4,7 @@ import ../state/desk
 import ../state/hand
 import ./draft_view { DraftView }
 import ./sheet_view { SheetView }
+import ./veil { Veil }
 import ./zipper_view { Brass }
 
 pub view CardView() {
@@ -28,6 +29,7 @@ pub view CardView() {
       on.pointerleave={hand.leave()}
     >
       <defs><Brass/><Weave/></defs>
+      <Veil/>
       <Binding/>
     </svg>
   </div>

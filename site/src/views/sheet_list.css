@@ -2,7 +2,7 @@
 
 .sheet-list :global(ul) { gap: 2px }
 .sheet-list :global(li) { gap: 0; padding: 0; border: 0; background: var(--paper) }
-.sheet-list :global(li > button:first-child) { width: 1.5rem; min-width: 0 }
+.sheet-list :global(li > button:first-child) { width: 1.5rem; min-width: 0; margin: 0; padding: 0 }
 
 .sheet-row {
   display: flex;
@@ -18,6 +18,7 @@
 
 .sheet-row[aria-pressed="true"] { background: #eadcbd; box-shadow: inset 0 0 0 2px var(--primary) }
 .sheet-row small { display: block; color: #6f5d3f; font-size: 0.76rem }
+.sheet-row .trouble { color: #b0261c; font-weight: 600 }
 
 .thumbnail { flex: none; width: 4rem; height: 3rem; border-radius: 4px; box-shadow: 0 1px 3px #0006; transition: 0.2s }
 .lifted .thumbnail { opacity: 0.45; rotate: -7deg; translate: -2px -2px }

@@ -62,15 +62,23 @@ view Row(sheet: Sheet) {
     <Thumbnail sheet={sheet}/>
     <span>
       <b>"Sheet {@position + 1}"</b>
-      <small>
-        if @position < @lifted {
-          "Lifted off"
-        } else {
-          {sheet.zips.size.with_noun("zipper", "zippers")}
-        }
-      </small>
+      <Caption sheet={sheet} position={@position}/>
     </span>
   </button>
+}
+
+view Caption(sheet: Sheet, position: Int) {
+  stuck = desk.outlook.stuck_in(position)
+
+  if not desk.outlook.can_be_seen(position) {
+    <small class="trouble">"No way in"</small>
+  } else if stuck > 0 {
+    <small class="trouble">"{stuck.with_noun("slider", "sliders")} hidden"</small>
+  } else if position < desk.pile.lifted {
+    <small>"Lifted off"</small>
+  } else {
+    <small>{sheet.zips.size.with_noun("zipper", "zippers")}</small>
+  }
 }
 
 view Thumbnail(sheet: Sheet) {

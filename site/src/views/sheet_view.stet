@@ -9,11 +9,10 @@ import ../rules/zipper { Zipper }
 import ../state/desk
 import ../state/pulling
 import ./artwork { Artwork, MarkView }
-import ./paths { path_round }
+import ./paths { path_cut_by, path_of_openings, path_round }
 import ./zipper_view { Runner, Tapes, Teeth }
 
 pub view SheetView(position: Int, sheet: Sheet, zippers: List<Zipper>) {
-  live openings = zippers.map(zipper => path_round(zipper.opening())).join("")
   live seams = zippers.map(zipper => zipper.seam)
   live warp = Warp(zippers)
   live cloth = sheet.cloth
@@ -25,9 +24,9 @@ pub view SheetView(position: Int, sheet: Sheet, zippers: List<Zipper>) {
     viewBox="0 0 {card_width} {card_height}"
   >
     <clipPath id="cloth-{position}">
-      <path class="cut" clip-rule="evenodd" d="M0 0H{card_width}V{card_height}H0Z{@openings}"/>
+      <path class="cut" clip-rule="evenodd" d={path_cut_by(zippers)}/>
     </clipPath>
-    <Shadow openings={@openings}/>
+    <Shadow openings={path_of_openings(zippers)}/>
     <g clip-path="url(#cloth-{position})">
       <rect class="ground" width={card_width} height={card_height} fill={@cloth.ground}/>
       <g class="print"><Artwork figures={@print} seams={@seams} warp={@warp}/></g>

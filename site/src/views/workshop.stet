@@ -40,9 +40,22 @@ pub view Workshop() {
     </header>
     <main class="stage">
       <CardView/>
-      <p class="hint">{kit.tool.hint}</p>
+      <p class="hint">{kit.tool.hint}<Reach/></p>
     </main>
     <Toolbox/>
     <SheetList/>
   </div>
+}
+
+view Reach() {
+  live sheet = desk.pile.lifted
+
+  if @sheet == 0 { return }
+  <small>
+    if desk.outlook.can_be_seen(@sheet) {
+      "Your friend will see the bright part of this sheet. Start its zippers there."
+    } else {
+      "Your friend can't get to this sheet yet. Each one above needs a zipper that they can pull."
+    }
+  </small>
 }
