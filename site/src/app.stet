@@ -1,8 +1,8 @@
 import widgets/shortcuts { Command }
 import widgets/toasts
 import widgets/tooltips
-import ./state/desk
 import ./state/hand
+import ./state/work
 import ./views/workshop { Workshop }
 
 type Shortcut = undo | redo | let_go
@@ -18,8 +18,8 @@ var keys = shortcuts.Listener()
 
 fn run(shortcut: Shortcut) {
   match shortcut {
-    :undo => desk.undo()
-    :redo => desk.redo()
+    :undo => work.undo()
+    :redo => work.redo()
     :let_go => hand.abandon()
   }
 }

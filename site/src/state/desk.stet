@@ -1,26 +1,20 @@
 // The card that's on the desk, and how far each of its zippers is open.
-import extra/undo as history
-import ../art/sample { sample_card }
 import ../rules/card { Card }
 import ../rules/outlook { Outlook }
 import ../rules/pile { Pile, Slider }
 import ../rules/track { most_teeth }
 import ./hand
 import ./notices
+import ./work
 
 // In teeth a second.
 const glide_speed = 120.0
 
-pub var card = sample_card()
+pub var card: Card = work.card
 pub var pile = Pile(@card.tracks())
 
 live tracks = @card.tracks()
 pub live outlook = Outlook(@tracks)
-
-var steps = history.History<Card>.new(max_steps: 200)
-
-pub live can_undo = @steps.can_undo()
-pub live can_redo = @steps.can_redo()
 
 // The sliders that are running by themselves, and the tooth that each is going to.
 var glides = Map<Slider, Int>()
@@ -38,25 +32,8 @@ fn in_view(pile: Pile) -> List<Int> {
   sheets
 }
 
-// Makes a change to the card, as one step for Undo.
-pub fn change_to(take changed: Card) {
-  if changed == @card { return }
-  @steps.record(@card)
-  lay_out(changed)
-}
-
-pub fn undo() {
-  var earlier = @card
-  if @steps.undo(edit earlier) { lay_out(earlier) }
-}
-
-pub fn redo() {
-  var later = @card
-  if @steps.redo(edit later) { lay_out(later) }
-}
-
 // The maker stays with the sheet that they were working on, wherever that has moved to.
-fn lay_out(take card: Card) {
+pub fn lay_out(take card: Card) {
   top = @card.sheets[@pile.lifted].id
   @card = card
   @pile.refit(@card.tracks())

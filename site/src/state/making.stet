@@ -9,6 +9,7 @@ import ../rules/thinning { thinned }
 import ./desk
 import ./kit
 import ./notices
+import ./work
 
 // A hand that has moved less than this adds no point to its stroke.
 const shortest_step = 3.0
@@ -93,22 +94,22 @@ pub fn finish() {
 
 fn decorate(drawn: Stroke) {
   mark = mark_of(drawn) else return notices.say("Type your words first.")
-  var card = desk.card
+  var card = work.card
   card.draw(drawn.sheet, mark)
-  desk.change_to(card)
+  work.change_to(card)
 }
 
 fn unpick(at: Point) {
   sheet = desk.pile.sheet_at(at)
   piece = piece_at(desk.card.sheets[sheet], desk.pile.layers[sheet].zippers, at) else return
-  var card = desk.card
+  var card = work.card
   card.unpick(sheet, piece)
-  desk.change_to(card)
+  work.change_to(card)
 }
 
 fn sew(drawn: Stroke) {
   track = eased(drawn.points) else return notices.say("Drag across the cloth to sew a zipper.")
-  var card = desk.card
+  var card = work.card
   card.sew(drawn.sheet, Zip { track, tape: kit.thread })
   if card.sheets.size > desk.card.sheets.size {
     notices.say("There's a new sheet under that zipper.")
@@ -120,7 +121,7 @@ fn sew(drawn: Stroke) {
   }
 
   slider = Slider { sheet: drawn.sheet, zipper: card.sheets[drawn.sheet].zips.size - 1 }
-  desk.change_to(card)
+  work.change_to(card)
   if desk.outlook.is_stuck(slider) {
     notices.say("The sheets above hide that slider, so your friend can't pull it.")
   }

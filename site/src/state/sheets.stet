@@ -3,37 +3,38 @@ import extra/sortable { Move }
 import ../rules/card { Card }
 import ../rules/supplies { Cloth }
 import ./desk
+import ./work
 
 // The sheets above this one have been lifted off.
 pub live chosen = desk.card.sheets[desk.pile.lifted]
 
 pub fn add() {
-  var card = desk.card
+  var card = work.card
   card.add_sheet()
-  desk.change_to(card)
+  work.change_to(card)
   desk.lift(desk.card.sheets.size - 1)
 }
 
 pub fn remove_chosen() {
-  var card = desk.card
+  var card = work.card
   card.remove_sheet(@chosen.id)
-  desk.change_to(card)
+  work.change_to(card)
 }
 
 pub fn reorder(move: Move<u8>) {
-  var sheets = desk.card.sheets
+  var sheets = work.card.sheets
   move.apply(edit sheets, sheet => sheet.id)
-  desk.change_to(Card { sheets })
+  work.change_to(Card { sheets })
 }
 
 pub fn pick_cloth(cloth: Cloth) {
-  var card = desk.card
+  var card = work.card
   card.sheets[desk.pile.lifted].cloth = cloth
-  desk.change_to(card)
+  work.change_to(card)
 }
 
 // Undo brings the old card back, so there's no need to ask first.
 pub fn start_over(take card: Card) {
-  desk.change_to(card)
+  work.change_to(card)
   desk.put_back()
 }

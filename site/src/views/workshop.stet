@@ -6,6 +6,7 @@ import ../rules/card { Card }
 import ../state/desk
 import ../state/kit
 import ../state/sheets
+import ../state/work
 import ./card_view { CardView }
 import ./sheet_list { SheetList }
 import ./toolbox { Toolbox }
@@ -18,8 +19,8 @@ pub view Workshop() {
         class="icon"
         aria-label="Undo"
         data-tip="Undo"
-        disabled={not desk.can_undo}
-        on.click={desk.undo()}
+        disabled={not work.can_undo}
+        on.click={work.undo()}
       >
         <Icon name={icons.undo_2}/>
       </button>
@@ -27,8 +28,8 @@ pub view Workshop() {
         class="icon"
         aria-label="Redo"
         data-tip="Redo"
-        disabled={not desk.can_redo}
-        on.click={desk.redo()}
+        disabled={not work.can_redo}
+        on.click={work.redo()}
       >
         <Icon name={icons.redo_2}/>
       </button>

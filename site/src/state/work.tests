@@ -1,0 +1,35 @@
+import test_tabs { wait }
+import ../gestures { draw, open_blank_card, open_calm }
+import ../reading { teeth_of, words_on, zippers_in }
+
+with test_tabs
+
+test "the card is still there after a reload, tooth for tooth" {
+  tab = open_blank_card()
+  draw(tab, [(200.0, 200.0), (400.0, 500.0), (500.0, 300.0)])
+  teeth = teeth_of(tab, 1)
+  tab.reload()
+  expect teeth_of(tab, 1) == teeth and words_on(tab, 1).is_empty()
+}
+
+test "what was undone stays undone after a reload" {
+  tab = open_blank_card()
+  tab.click("Undo")
+  tab.reload()
+  expect words_on(tab, 1) == ["SOMETHING", "FOR YOU"]
+}
+
+test "a change in another tab shows here, and can't be erased by Undo" {
+  first = open_blank_card()
+  second = open_calm()
+  draw(second, [(200.0, 360.0), (760.0, 360.0)])
+  wait(1s)
+  expect zippers_in(first, 1) == 1 and first.is_disabled("Undo")
+}
+
+test "a saved card that can't be read gives way to the sample" {
+  tab = open_blank_card()
+  tab.store(:local, "card", `{"sheets":[]}`)
+  tab.reload()
+  expect words_on(tab, 1) == ["SOMETHING", "FOR YOU"]
+}
