@@ -22,6 +22,8 @@ body {
     var(--mat);
 }
 
+header { grid-area: header; display: flex; flex-wrap: wrap; align-items: center; gap: 0.4rem }
+header h1 { margin: 0 auto 0 0 }
 h1 { color: var(--paper); font: italic 700 1.65rem var(--font-heading); letter-spacing: 0 }
 
 /* The card is as large as will fit, with a line of help under it. */

@@ -1,9 +1,14 @@
+import site
 import widgets/shortcuts { Command }
 import widgets/toasts
 import widgets/tooltips
 import ./state/hand
+import ./state/visit
 import ./state/work
+import ./views/gift { BrokenLink, Gift }
 import ./views/workshop { Workshop }
+
+const config = site.Config { base: "./" }
 
 type Shortcut = undo | redo | let_go
 
@@ -17,6 +22,7 @@ const commands: List<Command<Shortcut>> = [
 var keys = shortcuts.Listener()
 
 fn run(shortcut: Shortcut) {
+  if visit.purpose != :making { return }
   match shortcut {
     :undo => work.undo()
     :redo => work.redo()
@@ -26,7 +32,11 @@ fn run(shortcut: Shortcut) {
 
 view Page() {
   <div on.keydown={if @keys.press(event, commands) is some(shortcut) { run(shortcut) }}>
-    <Workshop/>
+    match visit.purpose {
+      :making => <Workshop/>
+      :opening => <Gift/>
+      :broken_link => <BrokenLink/>
+    }
     <toasts.ToastList/>
     <tooltips.Tooltips/>
   </div>

@@ -1,4 +1,5 @@
 // A card as its maker made it. Where its sliders have been pulled to is in pile.stet.
+import bytes { Bytes }
 import json { Json }
 import ./clearance { fitted }
 import ./geometry { Spot }
@@ -25,7 +26,7 @@ pub data Sheet { key id: u8, cloth: Cloth, marks: List<Mark> = [], zips: List<Zi
 
 // The sheets are in order from the top.
 pub data Card { sheets: List<Sheet> } where 1 <= sheets.size <= most_sheets and ids_differ(sheets)
-pub Card is Json
+pub Card is Json, Bytes
 
 // One of a sheet's zippers or marks, by its position.
 pub type Piece = zip(Int) | mark(Int)

@@ -5,8 +5,9 @@ import ../rules/pile { Slider }
 import ./desk
 import ./making
 import ./pulling
+import ./visit
 
-pub type Cursor = plain | open | closed
+pub type Cursor = plain | aiming | open | closed
 
 // The pointer that's pressed. Any other finger is ignored until this one lifts.
 var pressed: Int? = none
@@ -16,6 +17,8 @@ pub live cursor: Cursor = if pulling.is_holding {
   :closed
 } else if @is_over_slider {
   :open
+} else if visit.purpose == :making {
+  :aiming
 } else {
   :plain
 }
@@ -26,7 +29,7 @@ pub fn press(event: PointerEvent) {
   @pressed = event.id
   if slider_under(event) is some(slider) {
     pulling.take_hold(slider, place_of(event))
-  } else {
+  } else if visit.purpose == :making {
     making.begin(place_of(event))
   }
 }
@@ -58,7 +61,8 @@ pub fn abandon() {
 
 fn hover(event: PointerEvent) {
   @is_over_slider = slider_under(event) is not none
-  making.hover(if @is_over_slider or event.touch { none } else { place_of(event) })
+  is_aiming = visit.purpose == :making and not @is_over_slider and not event.touch
+  making.hover(if is_aiming { place_of(event) } else { none })
 }
 
 pub fn leave() {

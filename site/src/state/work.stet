@@ -4,6 +4,7 @@ import extra/undo as history
 import ../art/sample { sample_card }
 import ../rules/card { Card }
 import ./desk
+import ./visit
 
 live saved = storage.slot("card", sample_card(), on.outside_change: take_up_saved())
 
@@ -37,5 +38,5 @@ fn save() {
 fn take_up_saved() {
   @steps.clear()
   @card = @saved.value
-  desk.lay_out(@card)
+  if visit.purpose == :making { desk.lay_out(@card) }
 }

@@ -19,7 +19,7 @@
   will-change: transform;
 }
 
-.cursor-plain { cursor: crosshair }
+.cursor-aiming { cursor: crosshair }
 .cursor-open { cursor: grab }
 .cursor-closed { cursor: grabbing }
 

@@ -12,9 +12,6 @@
   padding: 0.8rem 1.1rem;
 }
 
-header { grid-area: header; display: flex; flex-wrap: wrap; align-items: center; gap: 0.4rem }
-h1 { margin: 0 auto 0 0 }
-
 @media (max-width: 860px) {
   .workshop {
     grid-template: "header" "stage" "tools" "sheets" / minmax(0, 1fr);

@@ -3,15 +3,20 @@ import icons { Icon }
 import widgets/menus { Menu, MenuItem }
 import ../art/sample { sample_card }
 import ../rules/card { Card }
+import ../rules/link
 import ../state/desk
 import ../state/kit
 import ../state/sheets
 import ../state/work
 import ./card_view { CardView }
+import ./share { Share }
 import ./sheet_list { SheetList }
 import ./toolbox { Toolbox }
 
 pub view Workshop() {
+  var is_sharing = false
+  live code = link.code_of(work.card)
+
   <div class="workshop">
     <header>
       <h1>"Zip Open the Page"</h1>
@@ -38,6 +43,8 @@ pub view Workshop() {
         <MenuItem on.click={sheets.start_over(Card.blank())}>"Blank card"</MenuItem>
         <MenuItem on.click={sheets.start_over(sample_card())}>"Sample card"</MenuItem>
       </Menu>
+      <a class="button" href="#{@code}"><Icon name={icons.eye}/>"Preview"</a>
+      <button class="primary" on.click={@is_sharing = true}><Icon name={icons.send}/>"Send"</button>
     </header>
     <main class="stage">
       <CardView/>
@@ -45,6 +52,7 @@ pub view Workshop() {
     </main>
     <Toolbox/>
     <SheetList/>
+    if @is_sharing { <Share on.close={@is_sharing = false}/> }
   </div>
 }
 

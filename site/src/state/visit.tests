@@ -1,0 +1,83 @@
+import test_tabs { BrowserTab, css, wait }
+import ../art/sample { sample_card }
+import ../gestures { draw, open_blank_card, open_calm, tap_slider }
+import ../reading { percent_open, sheets_drawn, teeth_of, words_on, zippers_in }
+
+with test_tabs
+
+fn hint(tab: BrowserTab) -> Text { tab.texts(css(".hint")).join("") }
+
+fn sample_link() -> Text { "/#{link.code_of(sample_card())}" }
+
+test "a card is made, sent, and opened on another device" {
+  maker = open_blank_card()
+  draw(maker, [(120.0, 300.0), (480.0, 380.0), (840.0, 300.0)])
+  teeth = teeth_of(maker, 1)
+  tap_slider(maker, 1)
+  maker.click("Words")
+  maker.type("Your words", "Well done")
+  draw(maker, [(480.0, 400.0)])
+  maker.click("Send")
+  maker.click("Copy link")
+  expect maker.is_visible("Copied.") and maker.count(css(".alert")) == 0
+
+  friend = open_calm("/#" + ((maker.copied() else "").cut('#').1 else ""), browser: "phone")
+  expect teeth_of(friend, 1) == teeth and sheets_drawn(friend) == 1
+  tap_slider(friend, 1)
+  expect words_on(friend, 2) == ["Well done"] and hint(friend) == "You found it! Well done"
+}
+
+test "a friend is told how many sheets are left, and can zip the card up again" {
+  tab = open_calm(sample_link())
+  var hints: List<Text> = [hint(tab)]
+  for sheet in 1..=3 {
+    tap_slider(tab, sheet)
+    hints.push(hint(tab))
+  }
+
+  expect hints == [
+    "There's something inside. Pull the zipper!",
+    "Keep going. 2 more sheets to open.",
+    "Keep going. 1 more sheet to open.",
+    "You found it! YOU ARE LOVED",
+  ]
+  tab.click("Zip it up")
+  wait(1s)
+  expect hint(tab) == hints[0] and tab.is_disabled("Zip it up")
+  tap_slider(tab, 1)
+  expect percent_open(tab, 2) == 0
+}
+
+test "opening someone's card can't change it, and leaves one's own alone" {
+  tab = open_blank_card()
+  tab.visit(sample_link())
+  draw(tab, [(200.0, 640.0), (760.0, 640.0)])
+  tab.press("ctrl+z")
+  expect zippers_in(tab, 1) == 1
+  tab.click("Make your own")
+  expect zippers_in(tab, 1) == 0 and words_on(tab, 1).is_empty()
+}
+
+test "a preview puts the lifted sheets back, and Undo still works afterward" {
+  tab = open_calm()
+  tab.click("Sheet 4")
+  tab.click("Tartan")
+  tab.click("Preview")
+  expect words_on(tab, 1) == ["SOMETHING", "FOR YOU"] and tab.count(css(".veil")) == 0
+  tab.click("Back to my card")
+  expect tab.is_enabled("Undo")
+}
+
+test "the maker is warned before sending a card whose message can't be reached" {
+  tab = open_blank_card()
+  tab.click("Send")
+  expect tab.texts(css(".alert"))
+    == ["Your friend can't get past sheet 1 yet. It needs a zipper that they can pull."]
+}
+
+test "a link that's been cut short says so" {
+  tab = open_calm(sample_link()[..300])
+  expect tab.is_visible("This card didn't arrive whole")
+  tab.click("Make a card of your own")
+  expect tab.is_visible("Zip Open the Page")
+}

@@ -1,0 +1,70 @@
+// The screen on which a friend opens a card.
+import icons { Icon }
+import ../rules/card { Sheet }
+import ../state/desk
+import ../state/work
+import ./card_view { CardView }
+
+pub view Gift() {
+  var depth = 0
+  live last = desk.outlook.last_sheet()
+  live is_found = @last > 0 and @depth == @last
+  live teeth_parted = desk.pile.sliders().map(slider => desk.pile.zipper(slider).parted)
+
+  // Measuring what shows is too slow for every frame, so it waits for the sliders to pause.
+  task measure {
+    restart on @teeth_parted, desk.is_moving
+
+    await sleep(120ms)
+    @depth = desk.outlook.depth_found(desk.pile)
+  }
+
+  <div class="gift">
+    <header>
+      <h1>"A card for you"</h1>
+      <button disabled={desk.pile.layers.all(layer => layer.is_shut())} on.click={desk.put_back()}>
+        <Icon name={icons.rotate_ccw}/>"Zip it up"
+      </button>
+      <a class="button primary" href="#">
+        if desk.card == work.card { "Back to my card" } else { "Make your own" }
+      </a>
+    </header>
+    <main class="stage">
+      <CardView/>
+      <p class="hint" role="status">
+        if @is_found {
+          "You found it!"
+          <span class="sr-only">{words_on(desk.card.sheets[@last])}</span>
+        } else {
+          {encouragement(@depth, @last)}
+        }
+      </p>
+    </main>
+  </div>
+}
+
+fn encouragement(depth: Int, last: Int) -> Text {
+  if last == 0 { return "Made by hand, just for you." }
+  if depth == 0 { return "There's something inside. Pull the zipper!" }
+  "Keep going. {(last - depth).with_noun("more sheet", "more sheets")} to open."
+}
+
+// The message, for someone who can't see it.
+fn words_on(sheet: Sheet) -> Text {
+  var words = ""
+  for mark in sheet.marks {
+    if mark.shape is :words(phrase, _) { words.add(" {phrase}") }
+  }
+
+  words
+}
+
+pub view BrokenLink() {
+  <main class="panel broken">
+    <h1>"This card didn't arrive whole"</h1>
+    <p>
+      "The card is all in its link, and part of this link is missing or changed. Ask for it again."
+    </p>
+    <a class="button primary" href="#">"Make a card of your own"</a>
+  </main>
+}
