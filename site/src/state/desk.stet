@@ -5,6 +5,7 @@ import ../rules/pile { Pile, Slider }
 import ../rules/track { most_teeth }
 import ./hand
 import ./notices
+import ./sound
 import ./work
 
 // In teeth a second.
@@ -61,7 +62,14 @@ pub fn flatten(sheet: Int) {
 // Pulls a slider as far toward a tooth as it will go, and returns whether it got there.
 pub fn pull(slider: Slider, goal: Int) -> Bool {
   _ = @glides.swap_remove(slider)
-  @pile.pull(slider, goal) == goal
+  slide(slider, goal) == goal
+}
+
+fn slide(slider: Slider, goal: Int) -> Int {
+  from = @pile.zipper(slider).parted
+  reached = @pile.pull(slider, goal)
+  sound.rasp(reached - from)
+  reached
 }
 
 // Sends a slider toward a tooth by itself.
@@ -72,10 +80,12 @@ pub fn goal_of(slider: Slider) -> Int { @glides.get(slider) else @pile.zipper(sl
 
 pub live is_moving = not @glides.is_empty() or not @pile.is_at_rest()
 
+pub fn wants_calm() -> Bool { Window.matches_media("(prefers-reduced-motion: reduce)") }
+
 task animate {
   run while @is_moving
 
-  is_calm = Window.matches_media("(prefers-reduced-motion: reduce)")
+  is_calm = wants_calm()
   var last_frame = await Window.next_frame()
   loop {
     now = await Window.next_frame()
@@ -94,7 +104,7 @@ fn advance_glides(teeth: Int) {
   for slider, goal in copy @glides {
     from = @pile.zipper(slider).parted
     next = goal.clamp(from - teeth, from + teeth)
-    reached = @pile.pull(slider, next)
+    reached = slide(slider, next)
     if reached != next { tell_blocked() }
     if reached != next or reached == goal { _ = @glides.swap_remove(slider) }
   }

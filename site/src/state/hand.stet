@@ -13,6 +13,8 @@ pub type Cursor = plain | aiming | open | closed
 var pressed: Int? = none
 var is_over_slider = false
 
+pub live is_pressed = @pressed is not none
+
 pub live cursor: Cursor = if pulling.is_holding {
   :closed
 } else if @is_over_slider {

@@ -3,6 +3,7 @@ import ../rules/geometry { Point, distance }
 import ../rules/grip { tooth_toward }
 import ../rules/pile { Slider }
 import ./desk
+import ./sound
 
 // A press that stays this close to where it began is a tap.
 const tap_radius = 9.0
@@ -30,6 +31,7 @@ pub fn hand_on(slider: Slider) -> Point? {
 
 pub fn take_hold(slider: Slider, at: Point) {
   if not desk.pile.can_pull(slider) { return desk.tell_blocked() }
+  sound.wake()
   offset = at - desk.pile.zipper(slider).slider().at
   @grip = Grip { slider, pressed_at: at, hand: at, offset }
 }
@@ -70,5 +72,6 @@ pub fn press_key(slider: Slider, key: Str) -> Bool {
     else => return false
   }
 
+  sound.wake()
   true
 }

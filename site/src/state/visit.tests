@@ -41,9 +41,11 @@ test "a friend is told how many sheets are left, and can zip the card up again" 
     "Keep going. 1 more sheet to open.",
     "You found it! YOU ARE LOVED",
   ]
+  expect tab.count(css(".confetti")) == 1
   tab.click("Zip it up")
   wait(1s)
   expect hint(tab) == hints[0] and tab.is_disabled("Zip it up")
+  expect tab.count(css(".confetti")) == 0
   tap_slider(tab, 1)
   expect percent_open(tab, 2) == 0
 }

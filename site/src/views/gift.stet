@@ -4,6 +4,8 @@ import ../rules/card { Sheet }
 import ../state/desk
 import ../state/work
 import ./card_view { CardView }
+import ./confetti { Confetti }
+import ./sound_switch { SoundSwitch }
 
 pub view Gift() {
   var depth = 0
@@ -22,6 +24,7 @@ pub view Gift() {
   <div class="gift">
     <header>
       <h1>"A card for you"</h1>
+      <SoundSwitch/>
       <button disabled={desk.pile.layers.all(layer => layer.is_shut())} on.click={desk.put_back()}>
         <Icon name={icons.rotate_ccw}/>"Zip it up"
       </button>
@@ -40,6 +43,7 @@ pub view Gift() {
         }
       </p>
     </main>
+    if @is_found { <Confetti/> }
   </div>
 }
 

@@ -50,6 +50,7 @@ view Handle(slider: Slider, zipper: Zipper) {
 
   <g
     class="runner"
+    class.waiting={@is_free and zipper.parted == 0}
     class.held={@hand is not none}
     role="slider"
     aria-label="Zipper {slider.zipper + 1} in sheet {slider.sheet + 1}"

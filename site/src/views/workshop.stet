@@ -4,18 +4,31 @@ import widgets/menus { Menu, MenuItem }
 import ../art/sample { sample_card }
 import ../rules/card { Card }
 import ../rules/link
+import ../rules/pile { Slider }
 import ../state/desk
+import ../state/hand
 import ../state/kit
 import ../state/sheets
 import ../state/work
 import ./card_view { CardView }
 import ./share { Share }
 import ./sheet_list { SheetList }
+import ./sound_switch { SoundSwitch }
 import ./toolbox { Toolbox }
 
 pub view Workshop() {
   var is_sharing = false
   live code = link.code_of(work.card)
+
+  // A newcomer sees the sample start to open, unless they've already begun on it themselves.
+  task show_off {
+    await sleep(600ms)
+    is_untouched = desk.pile.lifted == 0
+      and desk.pile.layers[0].is_shut()
+      and not hand.is_pressed
+      and desk.card == sample_card()
+    if is_untouched and not desk.wants_calm() { desk.glide(Slider { sheet: 0, zipper: 0 }, 76) }
+  }
 
   <div class="workshop">
     <header>
@@ -38,6 +51,7 @@ pub view Workshop() {
       >
         <Icon name={icons.redo_2}/>
       </button>
+      <SoundSwitch/>
       <Menu>
         view label() { "New" }
         <MenuItem on.click={sheets.start_over(Card.blank())}>"Blank card"</MenuItem>

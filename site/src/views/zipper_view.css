@@ -16,3 +16,14 @@
 :global(.held) .tab { transition: none }
 .tab-shadow { fill: #0005 }
 .tab-grip { stroke: #8a6020; stroke-width: 1.4; stroke-linecap: round }
+
+/* In a friend's card, a slider that's ready to be pulled twitches now and then. */
+@media (prefers-reduced-motion: no-preference) {
+  :global(.gift .waiting) .tab { animation: twitch 3s ease-in-out infinite }
+}
+
+@keyframes twitch {
+  0%, 70%, 100% { transform: rotate(0) }
+  77%, 89% { transform: rotate(-16deg) }
+  83%, 95% { transform: rotate(8deg) }
+}
