@@ -35,11 +35,12 @@ h1 { color: var(--paper); font: italic 700 1.65rem var(--font-heading); letter-s
 
 .stage > .cloth-card { width: min(100cqw, (100cqh - 4.2rem) * 4 / 3); margin-inline: auto }
 
-.hint { margin: 1.2rem 0 0; color: var(--paper); font-size: 1rem; text-align: center; text-wrap: balance }
+.hint { position: relative; margin: 1.2rem 0 0; color: var(--paper); font-size: 1rem; text-align: center; text-wrap: balance }
 
 .hint small { display: block; color: #f7d98a; font-size: 0.875em }
 
 .panel {
+  position: relative;
   display: grid;
   gap: 0.9rem;
   max-height: 100%;
@@ -76,14 +77,20 @@ h1 { color: var(--paper); font: italic 700 1.65rem var(--font-heading); letter-s
 
 .swatch[aria-pressed="true"] { box-shadow: 0 0 0 2px var(--paper), 0 0 0 4px #3a2f1d }
 
+dialog { background: var(--paper) }
+
 /* Notices keep to the foot of the page, and never get between a hand and the card. */
 .toasts { --toasts-inset: auto 0 0.5rem 0; margin-inline: auto; pointer-events: none }
 .toast { pointer-events: none }
 .toast button { pointer-events: auto }
 
 @media (max-width: 860px) {
-  h1 { font-size: 1.25rem }
   .stage { container-type: normal }
   .stage > .cloth-card { width: min(100%, 118dvh) }
   .hint { min-height: 2.8em; margin-top: 0.9rem; font-size: 0.9rem; line-height: 1.4 }
+}
+
+@media (max-width: 600px) {
+  header { justify-content: center; gap: 0.3rem }
+  header h1 { flex-basis: 100%; font-size: 1.35rem; text-align: center }
 }

@@ -111,5 +111,5 @@ fn advance_glides(teeth: Int) {
 }
 
 pub fn tell_blocked() {
-  notices.say("The cloth above is in the way. Open it further.")
+  notices.say("The cloth above is in the way. Open it further, if it will go.")
 }

@@ -5,7 +5,7 @@ import ../rules/geometry { point }
 
 with test_tabs
 
-const blocked = "The cloth above is in the way. Open it further."
+const blocked = "The cloth above is in the way. Open it further, if it will go."
 
 test "the slider follows the hand, and only the teeth behind it part" {
   tab = open_calm()

@@ -29,6 +29,7 @@ test "a card is made, sent, and opened on another device" {
 
 test "a friend is told how many sheets are left, and can zip the card up again" {
   tab = open_calm(sample_link())
+  expect tab.is_visible("Make your own")
   var hints: List<Text> = [hint(tab)]
   for sheet in 1..=3 {
     tap_slider(tab, sheet)

@@ -1,5 +1,6 @@
 // The screen on which a friend opens a card.
 import icons { Icon }
+import router
 import ../rules/card { Sheet }
 import ../state/desk
 import ../state/work
@@ -9,6 +10,7 @@ import ./sound_switch { SoundSwitch }
 
 pub view Gift() {
   var depth = 0
+  live is_preview = desk.card == work.card and router.arrival != :loaded
   live last = desk.outlook.last_sheet()
   live is_found = @last > 0 and @depth == @last
   live teeth_parted = desk.pile.sliders().map(slider => desk.pile.zipper(slider).parted)
@@ -29,7 +31,7 @@ pub view Gift() {
         <Icon name={icons.rotate_ccw}/>"Zip it up"
       </button>
       <a class="button primary" href="#">
-        if desk.card == work.card { "Back to my card" } else { "Make your own" }
+        if @is_preview { "Back to my card" } else { "Make your own" }
       </a>
     </header>
     <main class="stage">

@@ -1,13 +1,13 @@
 .sheet-list { grid-area: sheets; grid-template-columns: minmax(0, 1fr) }
 
 .sheet-list :global(ul) { gap: 2px }
-.sheet-list :global(li) { gap: 0; padding: 0; border: 0; background: var(--paper) }
-.sheet-list :global(li > button:first-child) { width: 1.5rem; min-width: 0; margin: 0; padding: 0 }
+.sheet-list :global(li) { gap: 0; padding: 0; border: 0; background: none }
 
 .sheet-row {
   display: flex;
   flex: 1;
   align-items: center;
+  justify-content: start;
   gap: 0.5rem;
   width: 100%;
   padding: 5px;
