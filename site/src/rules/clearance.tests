@@ -1,4 +1,5 @@
-import ./strokes { arc, sewn, straight, track_of, wave }
+import ./easing { eased }
+import ./strokes { arc, scribble, sewn, straight, track_of, wave }
 
 test "a track that has room is left whole" {
   wavy = track_of(wave(60.0, 300.0))
@@ -35,4 +36,18 @@ test "whatever is drawn, no two tapes touch and none leaves the card" (
       expect spines[a + 1..].all(second => second.all(other => distance(at, other) > 50.0))
     }
   }
+}
+
+test "a flick toward an edge or a corner still gets a whole zipper" {
+  flick = each(straight(880.0, 300.0, 940.0, 300.0), straight(80.0, 80.0, 20.0, 20.0))
+  expect fitted(flick, []) == flick
+}
+
+test "on a bare sheet, every stroke that isn't a tap becomes a zipper" (
+  corners: List<(u8, u8)>,
+  shrink: u8,
+) {
+  stroke = scribble(corners)
+  small = stroke.map(at => stroke[0].mix(at, 1.0 / F64(1 + shrink % 16)))
+  expect fitted(eased(small) else return, []) is not none
 }

@@ -1,6 +1,7 @@
 // Turns a freehand stroke into a track. Smoothing rounds its corners as well as it can, and then
 // the track follows the result without ever turning harder than teeth allow.
-import ./geometry { Point, Spot, angle_of, distance, kept_inside, length_of, resampled, toward }
+import ./clearance { fitted }
+import ./geometry { Point, Spot, angle_of, distance, kept_inside, point, resampled, toward }
 import ./track { Track, Turn, fewest_teeth, full_circle, most_teeth, pitch, radians, sharpest_turn }
 
 // Anything shorter than this is a tap, which has no direction.
@@ -15,7 +16,15 @@ const most_rounds = 40
 pub fn eased(stroke: [Point]) -> Track? {
   inside = stroke.map(at => kept_inside(at, margin))
   if not inside.any(at => distance(at, inside[0]) >= shortest_stroke) { return none }
-  followed(rounded(steadied(inside)))
+  track = followed(rounded(steadied(inside)))
+  if fitted(track, []) is none { moved_inside(track) } else { track }
+}
+
+// This is for a track that would have too few teeth left if it were cut off at the card's edge.
+fn moved_inside(track: Track) -> Track {
+  var shift = point(0.0, 0.0)
+  for at in track.spine() { shift = kept_inside(at + shift, margin) - at }
+  Track { ..track, start: Spot.nearest(track.start.point() + shift) }
 }
 
 // Takes out the tremble of a hand.

@@ -4,6 +4,7 @@
 // zipper opens, cloth slides only along ribs, and the far end of each rib stays still. Ribs are cut
 // short so that no two cross, and that's why cloth never folds over itself or another zipper.
 import math { pi }
+import ./clearance { clearance }
 import ./geometry { Point, card_height, card_width, toward }
 import ./track { Track, pitch, radians, tape_width }
 
@@ -98,6 +99,7 @@ fn cut_along(seam: Seam) -> List<Point> {
 }
 
 // A rib stops at the card's edge, or halfway to a zipper, whose own ribs need the other half.
+// The end of a tape may be nearer than any teeth can be, but it never moves, so it needs no half.
 fn reach_before_cuts(rib: Rib, cuts: [List<Point>]) -> F64 {
   var reach = min(
     distance_to_wall(rib.root.x, rib.direction.x, card_width),
@@ -107,7 +109,7 @@ fn reach_before_cuts(rib: Rib, cuts: [List<Point>]) -> F64 {
   for cut in cuts {
     for i in 1..cut.size {
       (out, along) = crossing(rib, cut[i - 1], cut[i] - cut[i - 1]) else continue
-      if out > pitch and 0.0 <= along <= 1.0 { reach = min(reach, out / 2.0) }
+      if out > pitch and 0.0 <= along <= 1.0 { reach = min(reach, max(out, clearance) / 2.0) }
     }
   }
 

@@ -87,3 +87,13 @@ test "whatever is sewn, it opens, and no opening takes in another zipper or the 
     for other in zippers[i + 1..] { expect not other.opening().any(at => encloses(opening, at)) }
   }
 }
+
+test "a short zipper that's wedged between the ends of two others still opens" {
+  tracks = [
+    straight(440.0, 360.0, 531.0, 360.0),
+    straight(485.0, 304.0, 665.0, 100.0),
+    straight(485.0, 416.0, 305.0, 620.0),
+  ]
+  zipper = opened(Zipper(seams_of(tracks)[0]), 13)
+  expect distance(zipper.lip(:left)[6], zipper.lip(:right)[6]) > 10.0
+}
