@@ -28,3 +28,18 @@ test "sound stays off once it's turned off" {
   tap_slider(tab, 1)
   expect tab.is_visible("Turn sound on") and percent_open(tab, 1) == 100
 }
+
+test "both screens fit a phone" {
+  tab = open_calm()
+  tab.resize(360, 740)
+  for step in ["Patch", "Words", "Preview"] {
+    tab.click(step)
+    expect not tab.overflows_horizontally(css("html"))
+    expect tab.bounding_box(css(".cloth-card")).width > 330.0
+  }
+}
+
+test "random clicks, keys and reloads never break the page" {
+  set_time_limit(2m)
+  open_calm().run_random_steps(60)
+}

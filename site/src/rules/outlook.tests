@@ -1,4 +1,6 @@
+import ./geometry { Spot }
 import ./strokes { straight }
+import ./track { Heading, Turn }
 
 fn outer() -> List<Track> { [straight(130.0, 340.0, 830.0, 340.0)] }
 
@@ -27,4 +29,15 @@ test "a sheet is found once most of it is uncovered, and not at the first glimps
   }
 
   expect depths == [0, 0, 0, 1, 0]
+}
+
+// A link that was written by hand can hold tracks that cross, or that run off the card.
+test "any tracks at all can be laid and opened" (shapes: List<(Spot, Heading, Turn, u8)>) {
+  tracks = shapes[..min(shapes.size, 3)].map(((start, heading, turn, extra)) => {
+    Track { start, heading, turns: List.filled(13 + Int(extra) % 60, turn) }
+  })
+
+  for zipper in Outlook([tracks]).opened.layers[0].zippers {
+    expect zipper.teeth().all(tooth => tooth.at.is_finite() and tooth.angle.is_finite())
+  }
 }

@@ -154,6 +154,8 @@ pub fn Pile.furthest(self, slider: Slider, goal: Int) -> Int {
 
 // Lays a sheet again as it was sewn, so that it's flat to draw on.
 pub fn Pile.flatten(edit self, sheet: Int) {
+  claim every zipper in @layers[sheet].zippers { zipper.parted == 0 }
+
   for edit zipper in @layers[sheet].zippers {
     zipper.slide_to(0)
     zipper.settle()
@@ -162,7 +164,17 @@ pub fn Pile.flatten(edit self, sheet: Int) {
 
 pub fn Pile.is_at_rest(self) -> Bool { @layers.all(layer => layer.zippers.all(Zipper.is_at_rest)) }
 
+spec fn Pile.has_sliders_as(self, other: Pile) -> Bool {
+  every slider: Slider {
+    if other.has(slider) {
+      @has(slider) and @zipper(slider).parted == other.zipper(slider).parted
+    }
+  }
+}
+
 pub fn Pile.sway(edit self, seconds: F64) {
+  claim @has_sliders_as(old self)
+
   for edit layer in @layers {
     for edit zipper in layer.zippers {
       if not zipper.is_at_rest() { zipper.sway(seconds) }
@@ -171,6 +183,8 @@ pub fn Pile.sway(edit self, seconds: F64) {
 }
 
 pub fn Pile.settle(edit self) {
+  claim @has_sliders_as(old self)
+
   for edit layer in @layers {
     for edit zipper in layer.zippers { zipper.settle() }
   }

@@ -1,7 +1,7 @@
 import test_tabs { css, open_tab, wait }
 import ../gestures { move_to, open_calm, pull_to, surface, tap_slider }
 import ../reading { attribute_of, percent_open, points_in, sheets_drawn, slider_of, teeth_of }
-import ../rules/geometry { point }
+import ../rules/geometry { encloses, point }
 
 with test_tabs
 
@@ -44,6 +44,7 @@ test "a covered slider can't be dragged, or worked by the keyboard" {
   pull_to(tab, 2, point(300.0, 350.0))
   expect percent_open(tab, 2) == 0
   expect tab.attribute(css(".sheet-2 .runner"), "tabindex") == "-1"
+  expect tab.attribute(css(".sheet-2 .runner"), "aria-disabled") == "true"
   tab.press_in(css(".sheet-2 .runner"), "end")
   wait(1s)
   expect percent_open(tab, 2) == 0 and tab.is_visible(blocked)
@@ -103,4 +104,19 @@ test "a tapped slider takes a moment to run, and can be caught on the way" {
   expect 15 < percent_open(tab, 1) < 45
   pull_to(tab, 1, point(150.0, 340.0))
   expect 5 < percent_open(tab, 1) < 15
+}
+
+test "a lower slider stops at the edge of the opening that's drawn above it" {
+  tab = open_calm()
+  tap_slider(tab, 1)
+  pull_to(tab, 2, point(10.0, 360.0))
+  pull_to(tab, 1, point(500.0, 335.0))
+  opening = points_in(attribute_of(tab, ".sheet-1 .cut", "d").cut('Z').1 else "")
+  expect not tab.is_visible(blocked)
+
+  // The lower zipper runs leftward, so pulling to the right shuts it.
+  pull_to(tab, 2, point(900.0, 360.0))
+  expect 40 < percent_open(tab, 2) < 60 and tab.is_visible(blocked)
+  stopped_at = slider_of(tab, 2)
+  expect encloses(opening, stopped_at) and not encloses(opening, stopped_at + point(7.5, 0.0))
 }

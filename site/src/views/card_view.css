@@ -15,7 +15,7 @@
   inset: 0;
   width: 100%;
   height: 100%;
-  touch-action: none;
+  touch-action: pinch-zoom;
   will-change: transform;
 }
 

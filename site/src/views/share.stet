@@ -9,7 +9,8 @@ import ../state/desk
 const comfortable_length = 4000
 
 pub view Share(on.close) {
-  var address = "{window.location.href.cut('#').0}#{link.code_of(desk.card)}"
+  var page_address: Text = window.location.href.cut('#').0
+  live address = "{@page_address}#{link.code_of(desk.card)}"
   var outcome = ""
 
   action copy_link() {
