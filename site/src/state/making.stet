@@ -109,21 +109,24 @@ fn unpick(at: Point) {
 
 fn sew(drawn: Stroke) {
   track = eased(drawn.points) else return notices.say("Drag across the cloth to sew a zipper.")
+  (sheet_count, deepest) = (work.card.sheets.size, desk.outlook.last_sheet())
   var card = work.card
   card.sew(drawn.sheet, Zip { track, tape: kit.thread })
-  if card.sheets.size > desk.card.sheets.size {
-    notices.say("There's a new sheet under that zipper.")
-  }
+  work.change_to(card)
 
-  sewn = card.sheets[drawn.sheet].zips.last() else panic("a zipper has just been sewn")
-  if sewn.track.turns.size < track.turns.size {
+  // The maker is told of anything that they might not have expected.
+  slider = Slider { sheet: drawn.sheet, zipper: card.sheets[drawn.sheet].zips.size - 1 }
+  if card.sheets.size > sheet_count { notices.say("There's a new sheet under that zipper.") }
+  if desk.pile.zipper(slider).last() < track.turns.size {
     notices.say("Zippers can't cross or leave the cloth, so that one stops short.")
   }
 
-  slider = Slider { sheet: drawn.sheet, zipper: card.sheets[drawn.sheet].zips.size - 1 }
-  work.change_to(card)
   if desk.outlook.is_stuck(slider) {
     notices.say("The sheets above hide that slider, so your friend can't pull it.")
+  } else if desk.outlook.last_sheet() < deepest {
+    notices.say(
+      "That zipper narrows the opening beside it, which now hides the way to sheet {deepest + 1}."
+    )
   }
 }
 

@@ -84,3 +84,18 @@ test "a link that's been cut short says so" {
   tab.click("Make a card of your own")
   expect tab.is_visible("Zip Open the Page")
 }
+
+test "a zipper that cuts off the message is pointed out, and a friend isn't told they've found it" {
+  tab = open_calm()
+  draw(tab, [(130.0, 450.0), (830.0, 450.0)])
+  expect tab.is_visible(
+    "That zipper narrows the opening beside it, which now hides the way to sheet 4."
+  )
+  tab.click("Preview")
+  tab.press_in("Zipper 1 in sheet 1", "end")
+  wait(1s)
+  expect hint(tab) == "Keep going. 1 more sheet to open."
+  tab.press_in("Zipper 2 in sheet 1", "end")
+  wait(1s)
+  expect hint(tab) == "That's as far as this card opens." and tab.count(css(".confetti")) == 0
+}

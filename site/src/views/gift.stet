@@ -12,7 +12,7 @@ pub view Gift() {
   var depth = 0
   live is_preview = desk.card == work.card and router.arrival != :loaded
   live last = desk.outlook.last_sheet()
-  live is_found = @last > 0 and @depth == @last
+  live is_found = @depth > 0 and @depth == desk.card.sheets.size - 1
   live teeth_parted = desk.pile.sliders().map(slider => desk.pile.zipper(slider).parted)
 
   // Measuring what shows is too slow for every frame, so it waits for the sliders to pause.
@@ -39,9 +39,9 @@ pub view Gift() {
       <p class="hint" role="status">
         if @is_found {
           "You found it!"
-          <span class="sr-only">{words_on(desk.card.sheets[@last])}</span>
+          <span class="sr-only">{words_on(desk.card.sheets[@depth])}</span>
         } else {
-          {encouragement(@depth, @last)}
+          {encouragement(@depth, @last, desk.pile.layers[0].is_shut())}
         }
       </p>
     </main>
@@ -49,9 +49,10 @@ pub view Gift() {
   </div>
 }
 
-fn encouragement(depth: Int, last: Int) -> Text {
+fn encouragement(depth: Int, last: Int, is_shut: Bool) -> Text {
   if last == 0 { return "Made by hand, just for you." }
-  if depth == 0 { return "There's something inside. Pull the zipper!" }
+  if is_shut { return "There's something inside. Pull the zipper!" }
+  if depth >= last { return "That's as far as this card opens." }
   "Keep going. {(last - depth).with_noun("more sheet", "more sheets")} to open."
 }
 

@@ -19,7 +19,7 @@
 
 /* In a friend's card, a slider that's ready to be pulled twitches now and then. */
 @media (prefers-reduced-motion: no-preference) {
-  :global(.gift .waiting) .tab { animation: twitch 3s ease-in-out infinite }
+  :global(.gift .waiting) .twitch { animation: twitch 3s ease-in-out infinite }
 }
 
 @keyframes twitch {

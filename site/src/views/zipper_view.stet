@@ -74,9 +74,11 @@ pub view Runner(at: Point, angle: F64, tab_angle: F64) {
   />
   <g transform={placed(at, pi / 2.0)}>
     <g class="tab" style.rotate="{(tab_angle.to_degrees() + 90.0).floor_mod(360.0) - 180.0}deg">
-      <path class="tab-shadow" d={tab_shape} transform="translate(4 -2)"/>
-      <path class="tab-plate" d={tab_shape}/>
-      <path class="tab-grip" d="M19-5v10M23.5-5.5v11M28-6v12"/>
+      <g class="twitch">
+        <path class="tab-shadow" d={tab_shape} transform="translate(4 -2)"/>
+        <path class="tab-plate" d={tab_shape}/>
+        <path class="tab-grip" d="M19-5v10M23.5-5.5v11M28-6v12"/>
+      </g>
     </g>
   </g>
   <rect
