@@ -1,7 +1,7 @@
 import test_tabs { css, open_tab, wait }
 import ./gestures { open_calm, tap_slider }
-import ./reading { percent_open, teeth_of }
-import ./rules/geometry { distance }
+import ./reading { attribute_of, percent_open, points_in, teeth_of }
+import ./rules/geometry { distance, toward }
 
 with test_tabs
 
@@ -42,4 +42,26 @@ test "both screens fit a phone" {
 test "random clicks, keys and reloads never break the page" {
   set_time_limit(2m)
   open_calm().run_random_steps(60)
+}
+
+test "teeth are drawn square to the zipper, with the two rows facing each other" {
+  tab = open_calm()
+  teeth = teeth_of(tab, 1)
+  for i in 1..teeth.size - 1 by 9 {
+    transform = attribute_of(tab, ".sheet-1 .tooth:nth-child({i + 1})", "transform")
+    degrees = points_in("0 {transform}")[1].y
+    agreement = toward(degrees.to_radians()).dot((teeth[i + 1] - teeth[i - 1]) / 14.0)
+    expect agreement.is_near(if i % 2 == 0 { 1.0 } else { -1.0 }, 0.02)
+  }
+}
+
+test "each sheet lies under the one before, and is cut by its own zippers" {
+  tab = open_calm()
+  for sheet in 1..=2 { tap_slider(tab, sheet) }
+  for sheet in 1..=3 {
+    expect attribute_of(tab, ".sheet-{sheet}", "style").contains("z-index: {-2 * sheet}")
+    cut = attribute_of(tab, ".sheet-{sheet} > :first-child", "id")
+    expect attribute_of(tab, ".sheet-{sheet} > g[clip-path]", "clip-path") == "url(#{cut})"
+    expect attribute_of(tab, ".sheet-{sheet} .cut", "clip-rule") == "evenodd"
+  }
 }

@@ -153,3 +153,13 @@ test "Unpick finds things where the open cloth has carried them, and through the
   draw(tab, [(490.0, 475.0)])
   expect (marks_on(tab, 1), marks_on(tab, 2)) == (8, 3)
 }
+
+test "a zipper pulls apart yarn that was drawn across it" {
+  tab = open_calm()
+  tab.click("Yarn")
+  draw(tab, [(480.0, 280.0), (480.0, 390.0)])
+  tap_slider(tab, 1)
+  heights = points_in(attribute_of(tab, newest_mark, "d")).map(at => at.y)
+  expect heights[0] < 220.0 and heights[heights.size - 1] > 500.0
+  expect not heights.any(y => 220.0 < y < 500.0)
+}

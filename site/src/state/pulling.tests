@@ -1,5 +1,5 @@
 import test_tabs { css, open_tab, wait }
-import ../gestures { move_to, open_calm, pull_to, surface, tap_slider }
+import ../gestures { move_to, open_calm, press_at, pull_to, surface, tap_slider }
 import ../reading { attribute_of, percent_open, points_in, sheets_drawn, slider_of, teeth_of }
 import ../rules/geometry { encloses, point }
 
@@ -119,4 +119,13 @@ test "a lower slider stops at the edge of the opening that's drawn above it" {
   expect 40 < percent_open(tab, 2) < 60 and tab.is_visible(blocked)
   stopped_at = slider_of(tab, 2)
   expect encloses(opening, stopped_at) and not encloses(opening, stopped_at + point(7.5, 0.0))
+}
+
+test "a slider that's held by its tab moves as far as the hand does" {
+  tab = open_calm()
+  teeth = teeth_of(tab, 1)
+  to_tab = point(30.0, 30.0)
+  press_at(tab, teeth[0] + to_tab)
+  move_to(tab, teeth[40] + to_tab)
+  expect slider_of(tab, 1) == teeth[40]
 }
