@@ -99,3 +99,13 @@ test "a zipper that cuts off the message is pointed out, and a friend isn't told
   wait(1s)
   expect hint(tab) == "That's as far as this card opens." and tab.count(css(".confetti")) == 0
 }
+
+test "work in another tab doesn't disturb a card that's being opened" {
+  friend = open_calm(sample_link())
+  tap_slider(friend, 1)
+  _ = open_blank_card()
+  wait(1s)
+  expect words_on(friend, 2) == ["KEEP GOING"]
+  friend.click("Make your own")
+  expect zippers_in(friend, 1) == 0
+}
