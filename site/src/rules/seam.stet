@@ -6,7 +6,7 @@
 import math { pi }
 import ./clearance { clearance }
 import ./geometry { Point, card_height, card_width, toward }
-import ./track { Track, pitch, radians, tape_width }
+import ./track { Track, is_gentle_bend, pitch, tape_width }
 
 const longest_rib = 400.0
 
@@ -30,8 +30,21 @@ pub fn Station.reach(self, side: Side) -> F64 {
 
 data Rib { root: Point, direction: Point, reach: F64 }
 
+// Whether a seam has a station for each tooth of a track, at just that tooth's place and angle.
+pub spec fn follows(seam: [Station], track: Track) -> Bool {
+  seam.size == track.turns.size + 1 and every i in 0..seam.size {
+    identical(seam[i].at, track.spine()[i]) and identical(seam[i].angle, track.angles()[i])
+  }
+}
+
 // The seams of all the zippers on one sheet, which have to share its cloth.
 pub fn seams_of(tracks: [Track]) -> List<Seam> {
+  // Sharing the cloth changes only the ribs, so a zipper's teeth don't depend on its neighbors.
+  claim result.size == tracks.size and every i in 0..tracks.size { follows(result[i], tracks[i]) }
+  claim every seam in result {
+    every i in 1..seam.size { is_gentle_bend(seam[i - 1].angle, seam[i].angle) }
+  }
+
   var seams = tracks.map(unhindered)
   cuts = seams.map(cut_along)
   for edit seam in seams { shorten(edit seam, rib => reach_before_cuts(rib, cuts)) }
@@ -46,14 +59,7 @@ pub fn seams_of(tracks: [Track]) -> List<Seam> {
 }
 
 fn unhindered(track: Track) -> Seam {
-  headings = track.headings()
-  spine = track.spine()
-
-  // A tooth faces halfway between the step that arrives at it and the step that leaves.
-  angles = List.filled_by(spine.size, i => {
-    (radians(headings[i]) + radians(headings[min(i + 1, spine.size - 1)])) / 2.0
-  })
-
+  (spine, angles) = (track.spine(), track.angles())
   drifts = drift_of(angles)
   List.filled_by(spine.size, i => Station {
     at: spine[i],

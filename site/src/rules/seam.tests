@@ -1,4 +1,6 @@
+import ./geometry { Spot, distance }
 import ./strokes { arc, sewn, straight, track_of, wave }
+import ./track { Heading, Turn }
 
 fn reaches_at_middle(seam: Seam) -> (F64, F64) {
   station = seam[seam.size / 2]
@@ -43,5 +45,23 @@ test "whatever is sewn, no two ribs cross and none leaves the card" (
     tip = rib.root + rib.direction * rib.reach
     expect -0.01 < tip.x < 960.01 and -0.01 < tip.y < 720.01
     expect not ribs.any(other => straddles(rib, other) and straddles(other, rib))
+  }
+}
+
+// The proofs take sines and cosines on trust, so this measures the stations themselves.
+test "the stations of any track are 7 apart, turn as it does, and face along it" (
+  start: Spot,
+  heading: Heading,
+  bends: List<Turn>,
+) {
+  turns = (bends + List.filled(7, 20) + List.filled(7, -20))[..min(bends.size + 14, 80)]
+  seam = seams_of([Track { start, heading, turns }])[0]
+  expect seam[0].at == start.point()
+  for i in 1..seam.size - 1 {
+    (arriving, leaving) = (seam[i].at - seam[i - 1].at, seam[i + 1].at - seam[i].at)
+    expect arriving.length().is_near(7.0, 1e-6) and leaving.length().is_near(7.0, 1e-6)
+    degrees = arriving.cross(leaving).atan2(arriving.dot(leaving)).to_degrees()
+    expect degrees.is_near(F64(turns[i]) / 2.0, 1e-6)
+    expect distance(toward(seam[i].angle), (arriving + leaving).normalize_or_zero()) < 1e-6
   }
 }
