@@ -1,6 +1,6 @@
 // The sheets as they lie on the table, with each slider wherever it has been pulled to.
 import ./geometry { Point, encloses }
-import ./seam { seams_of }
+import ./seam { follows, seams_of }
 import ./track { Track }
 import ./zipper { Zipper }
 
@@ -8,11 +8,45 @@ import ./zipper { Zipper }
 pub data Slider { sheet: Int, zipper: Int }
 
 pub type Layer { tracks: List<Track>, pub readonly zippers: List<Zipper> }
+  // However a sheet has been handled, its teeth go back to the places that their tracks give them.
+  claim @zippers.size == @tracks.size
+  claim every i in 0..@tracks.size { follows(@zippers[i].seam, @tracks[i]) }
 
 pub fn Layer.is_shut(self) -> Bool { @zippers.all(zipper => zipper.parted == 0) }
 
 // The first `lifted` sheets have been taken off, so that the maker can work on the next.
 pub type Pile { pub readonly layers: List<Layer> = [], pub readonly lifted: Size = 0 }
+  claim @lifted == 0 or @lifted < @layers.size
+
+  // Only a change to the card changes a seam. Apart from that, a slider moves only when it's pulled
+  // or its sheet is laid flat.
+  claim every method except [refit] { @has_seams_as(old self) }
+  claim every method except [refit, pull, flatten] { @has_sliders_as(old self) }
+  claim every method except [refit, lift] { @lifted == old @lifted }
+
+spec fn Pile.has_seams_as(self, other: Pile) -> Bool {
+  @layers.size == other.layers.size
+    and every i in 0..@layers.size { @layers[i].has_seams_as(other.layers[i]) }
+}
+
+spec fn Layer.has_seams_as(self, other: Layer) -> Bool {
+  @tracks == other.tracks
+    and @zippers.size == other.zippers.size
+    and every i in 0..@zippers.size { identical(@zippers[i].seam, other.zippers[i].seam) }
+}
+
+spec fn Pile.has_sliders_as(self, other: Pile) -> Bool {
+  every slider: Slider {
+    if other.has(slider) {
+      @has(slider) and @zipper(slider).parted == other.zipper(slider).parted
+    }
+  }
+}
+
+// Whether these are the tracks of each sheet.
+pub spec fn Pile.is_of(self, sheets: [List<Track>]) -> Bool {
+  @layers.size == sheets.size and every i in 0..sheets.size { @layers[i].tracks == sheets[i] }
+}
 
 // The openings in each of the sheets that lie over another.
 pub type Cover { sheets: List<List<List<Point>>> }
@@ -21,14 +55,31 @@ pub fn Cover.shows(self, at: Point) -> Bool {
   @sheets.all(openings => openings.any(opening => encloses(opening, at)))
 }
 
-pub fn Pile.new(sheets: [List<Track>]) -> Pile { Pile { layers: sheets.map(laid_shut) } }
+pub fn Pile.new(sheets: [List<Track>]) -> Pile {
+  claim result.is_of(sheets) and result.lifted == 0
+  claim every layer in result.layers { layer.is_shut() }
+
+  Pile { layers: sheets.map(laid_shut) }
+}
 
 fn laid_shut(tracks: List<Track>) -> Layer {
+  claim result.tracks == tracks and result.is_shut()
+
   Layer { tracks, zippers: seams_of(tracks).map(seam => Zipper(seam)) }
 }
 
 // Follows a change to the card. A sheet whose zippers have changed is laid again, with them shut.
 pub fn Pile.refit(edit self, sheets: [List<Track>]) {
+  spec before = old @layers
+  claim @is_of(sheets) and @lifted == min(old @lifted, max(sheets.size - 1, 0))
+  claim every i, layer in @layers {
+    if i < before.size and before[i].tracks == sheets[i] {
+      identical(layer, before[i])
+    } else {
+      layer.is_shut()
+    }
+  }
+
   @layers = List.filled_by(sheets.size, i => {
     if @layers.get(i) is some(layer) and layer.tracks == sheets[i] {
       layer
@@ -37,11 +88,16 @@ pub fn Pile.refit(edit self, sheets: [List<Track>]) {
     }
   })
 
-  @lift(@lifted)
+  @lifted = min(@lifted, max(@layers.size - 1, 0))
 }
 
 // Takes off this many sheets, but never the last.
-pub fn Pile.lift(edit self, count: Int) { @lifted = count.clamp(0, max(@layers.size - 1, 0)) }
+pub fn Pile.lift(edit self, count: Int) {
+  claim if 0 <= count < @layers.size { @lifted == count }
+  claim identical(@layers, old @layers)
+
+  @lifted = count.clamp(0, max(@layers.size - 1, 0))
+}
 
 pub fn Pile.has(self, slider: Slider) -> Bool {
   0 <= slider.sheet < @layers.size and 0 <= slider.zipper < @layers[slider.sheet].zippers.size
@@ -155,6 +211,7 @@ pub fn Pile.furthest(self, slider: Slider, goal: Int) -> Int {
 // Lays a sheet again as it was sewn, so that it's flat to draw on.
 pub fn Pile.flatten(edit self, sheet: Int) {
   claim every zipper in @layers[sheet].zippers { zipper.parted == 0 }
+  claim every i, layer in @layers { i == sheet or identical(layer, (old @layers)[i]) }
 
   for edit zipper in @layers[sheet].zippers {
     zipper.slide_to(0)
@@ -164,17 +221,7 @@ pub fn Pile.flatten(edit self, sheet: Int) {
 
 pub fn Pile.is_at_rest(self) -> Bool { @layers.all(layer => layer.zippers.all(Zipper.is_at_rest)) }
 
-spec fn Pile.has_sliders_as(self, other: Pile) -> Bool {
-  every slider: Slider {
-    if other.has(slider) {
-      @has(slider) and @zipper(slider).parted == other.zipper(slider).parted
-    }
-  }
-}
-
 pub fn Pile.sway(edit self, seconds: F64) {
-  claim @has_sliders_as(old self)
-
   for edit layer in @layers {
     for edit zipper in layer.zippers {
       if not zipper.is_at_rest() { zipper.sway(seconds) }
@@ -183,8 +230,6 @@ pub fn Pile.sway(edit self, seconds: F64) {
 }
 
 pub fn Pile.settle(edit self) {
-  claim @has_sliders_as(old self)
-
   for edit layer in @layers {
     for edit zipper in layer.zippers { zipper.settle() }
   }

@@ -18,9 +18,13 @@ pub type Zipper {
 }
   claim 0 <= @parted < @seam.size
 
+  // Nothing can add a tooth, drop one or give one a new place to go back to.
+  claim every method { identical(@seam, old @seam) }
+  claim every method except [slide_to] { @parted == old @parted }
+
 pub fn Zipper.new(take seam: Seam) -> Zipper {
   require not seam.is_empty()
-  claim result.parted == 0
+  claim result.parted == 0 and identical(result.seam, old seam)
 
   Zipper { seam }
 }
@@ -32,9 +36,7 @@ pub fn Zipper.slider(self) -> Station { @seam[@parted] }
 
 pub fn Zipper.slide_to(edit self, tooth: Int) {
   require 0 <= tooth < @seam.size
-
-  // Sliding can't add a tooth, drop one or give one a new place to go back to.
-  claim @parted == tooth and identical(@seam, old @seam)
+  claim @parted == tooth
 
   @parted = tooth
 }
@@ -109,8 +111,6 @@ pub fn Zipper.is_at_rest(self) -> Bool { @swing == 0.0 and @droop == resting_dro
 
 // Lets the lips swing for a moment, which should be no longer than a frame or two.
 pub fn Zipper.sway(edit self, seconds: F64) {
-  claim @parted == old @parted and identical(@seam, old @seam)
-
   slack = resting_droop(@parted) - @droop
   @swing += (stiffness * slack - damping * @swing) * seconds
   @droop += @swing * seconds
@@ -118,8 +118,6 @@ pub fn Zipper.sway(edit self, seconds: F64) {
 }
 
 pub fn Zipper.settle(edit self) {
-  claim @parted == old @parted and identical(@seam, old @seam)
-
   @droop = resting_droop(@parted)
   @swing = 0.0
 }
