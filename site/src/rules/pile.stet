@@ -14,15 +14,35 @@ pub type Layer { tracks: List<Track>, pub readonly zippers: List<Zipper> }
 
 pub fn Layer.is_shut(self) -> Bool { @zippers.all(zipper => zipper.parted == 0) }
 
+fn Layer.shut(edit self) {
+  claim @is_shut() and @has_seams_as(old self)
+
+  for edit zipper in @zippers {
+    zipper.slide_to(0)
+    zipper.settle()
+  }
+}
+
+// Who the card is in front of.
+pub type Holder = maker | friend
+
 // The first `lifted` sheets have been taken off, so that the maker can work on the next.
-pub type Pile { pub readonly layers: List<Layer> = [], pub readonly lifted: Size = 0 }
+pub type Pile {
+  pub readonly layers: List<Layer> = [],
+  pub readonly lifted: Size = 0,
+  pub readonly holder: Holder = :maker,
+}
   claim @lifted == 0 or @lifted < @layers.size
+
+  // A friend can't get at the message by taking a sheet off.
+  claim if @holder == :friend { @lifted == 0 }
 
   // Only a change to the card changes a seam. Apart from that, a slider moves only when it's pulled
   // or its sheet is laid flat.
   claim every method except [refit] { @has_seams_as(old self) }
-  claim every method except [refit, pull, flatten] { @has_sliders_as(old self) }
-  claim every method except [refit, lift] { @lifted == old @lifted }
+  claim every method except [refit, pull, flatten, put_back, hand_to] { @has_sliders_as(old self) }
+  claim every method except [refit, lift, put_back, hand_to] { @lifted == old @lifted }
+  claim every method except [hand_to] { @holder == old @holder }
 
 spec fn Pile.has_seams_as(self, other: Pile) -> Bool {
   @layers.size == other.layers.size
@@ -48,6 +68,11 @@ pub spec fn Pile.is_of(self, sheets: [List<Track>]) -> Bool {
   @layers.size == sheets.size and every i in 0..sheets.size { @layers[i].tracks == sheets[i] }
 }
 
+// Whether every sheet is on, with its zippers shut.
+pub spec fn Pile.is_as_sent(self) -> Bool {
+  @lifted == 0 and every layer in @layers { layer.is_shut() }
+}
+
 // The openings in each of the sheets that lie over another.
 pub type Cover { sheets: List<List<List<Point>>> }
 
@@ -56,8 +81,7 @@ pub fn Cover.shows(self, at: Point) -> Bool {
 }
 
 pub fn Pile.new(sheets: [List<Track>]) -> Pile {
-  claim result.is_of(sheets) and result.lifted == 0
-  claim every layer in result.layers { layer.is_shut() }
+  claim result.is_of(sheets) and result.is_as_sent()
 
   Pile { layers: sheets.map(laid_shut) }
 }
@@ -91,12 +115,27 @@ pub fn Pile.refit(edit self, sheets: [List<Track>]) {
   @lifted = min(@lifted, max(@layers.size - 1, 0))
 }
 
-// Takes off this many sheets, but never the last.
+// Takes off this many sheets for the maker, but never the last.
 pub fn Pile.lift(edit self, count: Int) {
-  claim if 0 <= count < @layers.size { @lifted == count }
+  claim if @holder == :maker and 0 <= count < @layers.size { @lifted == count }
   claim identical(@layers, old @layers)
 
-  @lifted = count.clamp(0, max(@layers.size - 1, 0))
+  if @holder == :maker { @lifted = count.clamp(0, max(@layers.size - 1, 0)) }
+}
+
+pub fn Pile.put_back(edit self) {
+  claim @is_as_sent()
+
+  @lifted = 0
+  for edit layer in @layers { layer.shut() }
+}
+
+// Nobody gets the card half open, the way that its last holder left it.
+pub fn Pile.hand_to(edit self, holder: Holder) {
+  claim @holder == holder and @is_as_sent()
+
+  @put_back()
+  @holder = holder
 }
 
 pub fn Pile.has(self, slider: Slider) -> Bool {
@@ -141,8 +180,29 @@ pub fn Pile.can_pull(self, slider: Slider) -> Bool {
     and @cover_of(slider.sheet).shows(@zipper(slider).slider().at)
 }
 
+// The sheets that can be seen, from the top. There's no need to draw what's under a shut one.
+pub fn Pile.sheets_in_view(self) -> List<Int> {
+  // None is skipped, and none that shows anywhere is left out.
+  claim every i, sheet in result { sheet == @lifted + i and sheet < @layers.size }
+  claim every sheet in @lifted + result.size..@layers.size {
+    every at: Point { not @is_uncovered(sheet, at) }
+  }
+
+  var sheets = List<Int>()
+  for sheet in @lifted..@layers.size {
+    sheets.push(sheet)
+    if @layers[sheet].is_shut() { break }
+  }
+
+  sheets
+}
+
 // The sheet that someone sees at this point.
 pub fn Pile.sheet_at(self, at: Point) -> Int {
+  claim if not @layers.is_empty() {
+    @is_uncovered(result, at) and not @is_uncovered(result + 1, at)
+  }
+
   var sheet: Int = @lifted
   while sheet + 1 < @layers.size and @layers[sheet].zippers.any(zipper => zipper.shows(at)) {
     sheet += 1
@@ -208,15 +268,12 @@ pub fn Pile.furthest(self, slider: Slider, goal: Int) -> Int {
   tooth
 }
 
-// Lays a sheet again as it was sewn, so that it's flat to draw on.
+// Lays a sheet again as it was sewn, so that it's flat for the maker to draw on.
 pub fn Pile.flatten(edit self, sheet: Int) {
-  claim every zipper in @layers[sheet].zippers { zipper.parted == 0 }
+  claim if @holder == :maker { @layers[sheet].is_shut() } else { identical(self, old self) }
   claim every i, layer in @layers { i == sheet or identical(layer, (old @layers)[i]) }
 
-  for edit zipper in @layers[sheet].zippers {
-    zipper.slide_to(0)
-    zipper.settle()
-  }
+  if @holder == :maker { @layers[sheet].shut() }
 }
 
 pub fn Pile.is_at_rest(self) -> Bool { @layers.all(layer => layer.zippers.all(Zipper.is_at_rest)) }

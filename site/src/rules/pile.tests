@@ -64,3 +64,15 @@ test "a change to one sheet leaves the others as they were pulled" {
   pile.refit([pile.layers[0].tracks, [straight(300.0, 360.0, 600.0, 360.0)]])
   expect (pile.zipper(outer).parted, pile.zipper(inner).parted, pile.lifted) == (100, 0, 1)
 }
+
+test "a friend gets the card shut, and can't lift a sheet off or lay one flat" {
+  var pile = nested()
+  pile.lift(1)
+  _ = pile.pulled(inner, 60)
+  pile.hand_to(:friend)
+  pile.lift(1)
+  expect (pile.zipper(inner).parted, pile.pulled(inner, 60), pile.sheets_in_view()) == (0, 0, [0])
+  _ = pile.pulled(outer, 100)
+  pile.flatten(0)
+  expect pile.sheets_in_view() == [0, 1]
+}

@@ -1,7 +1,7 @@
 // The card that's on the desk, and how far each of its zippers is open.
 import ../rules/card { Card }
 import ../rules/outlook { Outlook }
-import ../rules/pile { Pile, Slider }
+import ../rules/pile { Holder, Pile, Slider }
 import ../rules/track { most_teeth }
 import ./hand
 import ./notices
@@ -20,18 +20,7 @@ pub live outlook = Outlook(@tracks)
 // The sliders that are running by themselves, and the tooth that each is going to.
 var glides = Map<Slider, Int>()
 
-// The sheets that can be seen, from the top. There's no need to draw what's under a shut one.
-pub live sheets_in_view = in_view(@pile)
-
-fn in_view(pile: Pile) -> List<Int> {
-  var sheets = List<Int>()
-  for sheet in pile.lifted..pile.layers.size {
-    sheets.push(sheet)
-    if pile.layers[sheet].is_shut() { break }
-  }
-
-  sheets
-}
+pub live sheets_in_view = @pile.sheets_in_view()
 
 // The maker stays with the sheet that they were working on, wherever that has moved to.
 pub fn lay_out(take card: Card) {
@@ -41,17 +30,28 @@ pub fn lay_out(take card: Card) {
   lift(@card.sheets.find_where(sheet => sheet.id == top) else @pile.lifted)
 }
 
-// Takes off the sheets above this one. Whatever was held or running may have gone, so it's let go.
+// Puts a card in front of someone, with every sheet on and its zippers shut.
+pub fn hand_to(holder: Holder, take card: Card) {
+  lay_out(card)
+  @pile.hand_to(holder)
+}
+
+// Takes off the sheets above this one.
 pub fn lift(sheet: Int) {
-  hand.abandon()
-  @glides.clear()
+  let_go()
   @pile.lift(sheet)
 }
 
 // Puts every sheet back, with its zippers shut.
 pub fn put_back() {
-  lift(0)
-  for sheet in 0..@pile.layers.size { flatten(sheet) }
+  let_go()
+  @pile.put_back()
+}
+
+// Whatever was held or running may be about to go.
+fn let_go() {
+  hand.abandon()
+  @glides.clear()
 }
 
 pub fn flatten(sheet: Int) {

@@ -6,21 +6,28 @@ import ./work
 
 pub type Purpose = making | opening | broken_link
 
-pub var purpose = Purpose.making
+var is_link_broken = false
+
+// The friend's screen shows only while the pile is a friend's, so the pile's rules cover it.
+pub live purpose: Purpose = if @is_link_broken {
+  :broken_link
+} else if desk.pile.holder == :friend {
+  :opening
+} else {
+  :making
+}
 
 task follow_address {
   restart on router.fragment()
 
   code = router.fragment()
+  @is_link_broken = false
   if code.is_empty() {
-    @purpose = :making
-    desk.lay_out(work.card)
+    desk.hand_to(:maker, work.card)
   } else if link.card_in(code) is some(gift) {
-    @purpose = :opening
-    desk.lay_out(gift)
+    desk.hand_to(:friend, gift)
   } else {
-    @purpose = :broken_link
+    @is_link_broken = true
+    desk.put_back()
   }
-
-  desk.put_back()
 }

@@ -71,6 +71,17 @@ test "a preview puts the lifted sheets back, and Undo still works afterward" {
   expect tab.is_enabled("Undo")
 }
 
+test "a link that's opened while sheets are lifted off and a slider is running starts afresh" {
+  tab = open_calm()
+  tab.click("Sheet 3")
+  tab.press_in("Zipper 1 in sheet 3", "end")
+  tab.visit(sample_link())
+  wait(1s)
+  expect words_on(tab, 1) == ["SOMETHING", "FOR YOU"] and sheets_drawn(tab) == 1
+  for sheet in 1..=2 { tap_slider(tab, sheet) }
+  expect percent_open(tab, 3) == 0
+}
+
 test "the maker is warned before sending a card whose message can't be reached" {
   tab = open_blank_card()
   tab.click("Send")
