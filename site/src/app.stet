@@ -2,13 +2,29 @@ import site
 import widgets/shortcuts { Command }
 import widgets/toasts
 import widgets/tooltips
+import ./rules/outlook { Outlook }
+import ./rules/pile { Pile }
+import ./rules/zipper { Zipper }
+import ./state/desk
 import ./state/hand
+import ./state/making
+import ./state/sheets
 import ./state/visit
 import ./state/work
 import ./views/gift { BrokenLink, Gift }
 import ./views/workshop { Workshop }
 
 const config = site.Config { base: "./" }
+
+// These cover every handler and task. A slider moves only by a pull, unless sheets are laid afresh.
+claim never uses Zipper.slide_to except [Pile.pull, Pile.flatten, Pile.put_back, Pile.hand_to]
+
+// And these are the only occasions for laying them afresh.
+claim never uses Pile.flatten except [making.flatten_under_draft]
+claim never uses Pile.put_back except [gift.zip_up, sheets.start_over, visit.follow_address]
+claim never uses Pile.hand_to except [visit.follow_address]
+claim never uses Pile.refit except [work.save, work.take_up_saved, visit.follow_address]
+claim never uses Pile.new except [desk.first_pile, Outlook.new]
 
 type Shortcut = undo | redo | let_go
 

@@ -63,6 +63,8 @@ spec fn Pile.has_sliders_as(self, other: Pile) -> Bool {
   }
 }
 
+pub fn Pile.tracks(self) -> List<List<Track>> { @layers.map(layer => layer.tracks) }
+
 // Whether these are the tracks of each sheet.
 pub spec fn Pile.is_of(self, sheets: [List<Track>]) -> Bool {
   @layers.size == sheets.size and every i in 0..sheets.size { @layers[i].tracks == sheets[i] }

@@ -3,6 +3,7 @@ import ../rules/card { Card }
 import ../rules/outlook { Outlook }
 import ../rules/pile { Holder, Pile, Slider }
 import ../rules/track { most_teeth }
+import ../rules/zipper { Zipper }
 import ./hand
 import ./notices
 import ./sound
@@ -12,10 +13,15 @@ import ./work
 const glide_speed = 120.0
 
 pub var card: Card = work.card
-pub var pile = Pile(@card.tracks())
+pub var pile = first_pile()
+
+fn first_pile() -> Pile { Pile(@card.tracks()) }
 
 live tracks = @card.tracks()
 pub live outlook = Outlook(@tracks)
+
+// The rules are proved of the pile, and the card is what's drawn, so the two have to match.
+tested claim @pile.tracks() == @card.tracks()
 
 // The sliders that are running by themselves, and the tooth that each is going to.
 var glides = Map<Slider, Int>()
@@ -100,7 +106,11 @@ task animate {
   }
 }
 
+// A slider that runs by itself is pulled too, a few teeth at a time, under the cloth as it then is.
 fn advance_glides(teeth: Int) {
+  claim never uses Zipper.slide_to except [Pile.pull]
+  claim never uses Pile.refit except [work.take_up_saved]
+
   for slider, goal in copy @glides {
     from = @pile.zipper(slider).parted
     next = goal.clamp(from - teeth, from + teeth)

@@ -13,6 +13,9 @@ pub type Cursor = plain | aiming | open | closed
 var pressed: Int? = none
 var is_over_slider = false
 
+// Drawing lays a sheet flat, so a hand that's pulling must never be drawing as well.
+tested claim not pulling.is_holding or making.stroke is none
+
 pub live is_pressed = @pressed is not none
 
 pub live cursor: Cursor = if pulling.is_holding {

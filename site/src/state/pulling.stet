@@ -1,9 +1,15 @@
 // Working a slider, by dragging it, tapping it or pressing keys.
+//
+// Each of those claims that it never lays a sheet afresh, so whatever it moves, it moves by a pull.
+// The claims have to let off `work.take_up_saved`, which hears other tabs, since any code that
+// reads the card counts as setting that up.
 import ../rules/geometry { Point, distance }
 import ../rules/grip { tooth_toward }
-import ../rules/pile { Slider }
+import ../rules/pile { Pile, Slider }
+import ../rules/zipper { Zipper }
 import ./desk
 import ./sound
+import ./work
 
 // A press that stays this close to where it began is a tap.
 const tap_radius = 9.0
@@ -30,6 +36,9 @@ pub fn hand_on(slider: Slider) -> Point? {
 }
 
 pub fn take_hold(slider: Slider, at: Point) {
+  claim never uses Zipper.slide_to except [Pile.pull]
+  claim never uses Pile.refit except [work.take_up_saved]
+
   if not desk.pile.can_pull(slider) { return desk.tell_blocked() }
   sound.wake()
   offset = at - desk.pile.zipper(slider).slider().at
@@ -37,6 +46,9 @@ pub fn take_hold(slider: Slider, at: Point) {
 }
 
 pub fn drag(to: Point) {
+  claim never uses Zipper.slide_to except [Pile.pull]
+  claim never uses Pile.refit except [work.take_up_saved]
+
   held = @grip else return
   if held.is_tap and distance(to, held.pressed_at) < tap_radius { return }
   @grip = Grip { ..held, hand: to, is_tap: false }
@@ -45,6 +57,9 @@ pub fn drag(to: Point) {
 }
 
 pub fn let_go() {
+  claim never uses Zipper.slide_to except [Pile.pull]
+  claim never uses Pile.refit except [work.take_up_saved]
+
   if @grip is some(grip) and grip.is_tap { toggle(grip.slider) }
   drop()
 }
@@ -62,6 +77,9 @@ fn toggle(slider: Slider) {
 
 // Returns whether the key is one that works a slider.
 pub fn press_key(slider: Slider, key: Str) -> Bool {
+  claim never uses Zipper.slide_to except [Pile.pull]
+  claim never uses Pile.refit except [work.take_up_saved]
+
   last = desk.pile.zipper(slider).last()
   match key {
     "ArrowRight" | "ArrowUp" => desk.glide(slider, min(desk.goal_of(slider) + teeth_per_key, last))

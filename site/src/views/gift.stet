@@ -27,7 +27,7 @@ pub view Gift() {
     <header>
       <h1>"A card for you"</h1>
       <SoundSwitch/>
-      <button disabled={desk.pile.layers.all(layer => layer.is_shut())} on.click={desk.put_back()}>
+      <button disabled={desk.pile.layers.all(layer => layer.is_shut())} on.click={zip_up()}>
         <Icon name={icons.rotate_ccw}/>"Zip it up"
       </button>
       <a class="button primary" href="#">
@@ -48,6 +48,8 @@ pub view Gift() {
     if @is_found { <Confetti/> }
   </div>
 }
+
+fn zip_up() { desk.put_back() }
 
 fn encouragement(depth: Int, last: Int, is_shut: Bool) -> Text {
   if last == 0 { return "Made by hand, just for you." }
