@@ -31,6 +31,11 @@ pub fn slider_of(tab: BrowserTab, sheet: Int) -> Point {
   place_of(tab, ".sheet-{sheet} .runner-body")
 }
 
+// The outline that's cut out of a sheet that has one zipper.
+pub fn opening_of(tab: BrowserTab, sheet: Int) -> List<Point> {
+  points_in(attribute_of(tab, ".sheet-{sheet} .cut", "d").cut('Z').1 else "")
+}
+
 pub fn percent_open(tab: BrowserTab, sheet: Int) -> Int {
   attribute_of(tab, ".sheet-{sheet} .runner", "aria-valuenow").to_int() else panic("it's no number")
 }

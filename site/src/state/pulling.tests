@@ -1,6 +1,6 @@
 import test_tabs { css, open_tab, wait }
 import ../gestures { move_to, open_calm, press_at, pull_to, surface, tap_slider }
-import ../reading { attribute_of, percent_open, points_in, sheets_drawn, slider_of, teeth_of }
+import ../reading { attribute_of, opening_of, percent_open, points_in, sheets_drawn, slider_of, teeth_of }
 import ../rules/geometry { encloses, point }
 
 with test_tabs
@@ -111,7 +111,7 @@ test "a lower slider stops at the edge of the opening that's drawn above it" {
   tap_slider(tab, 1)
   pull_to(tab, 2, point(10.0, 360.0))
   pull_to(tab, 1, point(500.0, 335.0))
-  opening = points_in(attribute_of(tab, ".sheet-1 .cut", "d").cut('Z').1 else "")
+  opening = opening_of(tab, 1)
   expect not tab.is_visible(blocked)
 
   // The lower zipper runs leftward, so pulling to the right shuts it.
