@@ -16,16 +16,9 @@ const frame = 40ms
 
 // The outer zipper runs from 130 to 830, along 300. The inner one runs from 340 to `end`.
 fn open_nested(y: F64, end: F64 = 620.0) -> BrowserTab {
-  card = Card {
-    sheets: [
-      Sheet {
-        id: 0,
-        cloth: :linen,
-        zips: [Zip { track: straight(130.0, 300.0, 830.0, 300.0), tape: :ink }],
-      },
-      Sheet { id: 1, cloth: :linen, zips: [Zip { track: straight(340.0, y, end, y), tape: :ink }] },
-      Sheet { id: 2, cloth: :linen },
-    ],
+  var card = Card { sheets: [Sheet(0, :linen), Sheet(1, :linen), Sheet(2, :linen)] }
+  for sheet, track in [straight(130.0, 300.0, 830.0, 300.0), straight(340.0, y, end, y)] {
+    card.sew(sheet, Zip { track, tape: :ink }) catch _ { panic("the sheet has no room") }
   }
 
   tab = open_tab("/#{link.code_of(card)}")

@@ -1,7 +1,7 @@
 // A card as its maker made it. Where its sliders have been pulled to is in pile.stet.
 import bytes { Bytes }
 import json { Json }
-import ./clearance { fitted }
+import ./clearance { are_apart, fitted, lies_clear }
 import ./geometry { Spot }
 import ./supplies { Cloth, Gauge, Patch, Thread }
 import ./track { Track }
@@ -21,8 +21,20 @@ pub data Mark { shape: Shape, thread: Thread, gauge: Gauge }
 
 pub data Zip { track: Track, tape: Thread }
 
-pub data Sheet { key id: u8, cloth: Cloth, marks: List<Mark> = [], zips: List<Zip> = [] }
-  where marks.size <= most_marks and zips.size <= most_zippers
+pub type Sheet {
+  pub key id: u8,
+  pub cloth: Cloth,
+  pub marks: List<Mark> = [],
+  pub readonly zips: List<Zip> = [],
+} where marks.size <= most_marks and zips.size <= most_zippers
+  // No zipper leaves the card, or crosses itself or another. A link is tested for this as it's
+  // read.
+  claim every zip in @zips { lies_clear(zip.track) }
+  claim every later in 0..@zips.size {
+    every earlier in 0..later { are_apart(@zips[later].track, @zips[earlier].track) }
+  }
+
+pub Sheet is Json, Bytes
 
 // The sheets are in order from the top.
 pub data Card { sheets: List<Sheet> } where 1 <= sheets.size <= most_sheets and ids_differ(sheets)
@@ -41,6 +53,10 @@ pub fn Card.blank() -> Card {
   Card { sheets: [Sheet { id: 0, cloth: :quilt }, Sheet { id: 1, cloth: :linen }] }
 }
 
+pub fn Sheet.new(id: u8, cloth: Cloth, take marks: List<Mark> = []) -> Sheet {
+  Sheet { id, cloth, marks }
+}
+
 pub fn Sheet.tracks(self) -> List<Track> { @zips.map(zip => zip.track) }
 
 pub fn Card.tracks(self) -> List<List<Track>> { @sheets.map(Sheet.tracks) }
@@ -53,17 +69,34 @@ pub fn Sheet.room_for(self, track: Track) -> Track {
   fitted(track, @tracks()) else fail Refusal.no_room
 }
 
+pub fn Sheet.sew(edit self, zip: Zip) {
+  claim if fails { identical(self, old self) }
+  claim if succeeds {
+    @zips.size == old @zips.size + 1 and (old @zips).is_prefix_of(@zips)
+  }
+
+  track = @room_for(zip.track)
+  if not lies_clear(track) or not @zips.all(other => are_apart(track, other.track)) {
+    panic("a track that was fitted has no room")
+  }
+
+  @zips.push(Zip { ..zip, track })
+}
+
 // A zipper in the bottom sheet would have nothing to show, so a new sheet is put under it.
 pub fn Card.sew(edit self, sheet: Int, zip: Zip) {
   claim if fails { identical(self, old self) }
 
-  track = @sheets[sheet].room_for(zip.track)
-  @sheets[sheet].zips.push(Zip { ..zip, track })
+  @sheets[sheet].sew(zip)
   if sheet == @sheets.size - 1 { @add_sheet() }
 }
 
 pub fn Card.draw(edit self, sheet: Int, take mark: Mark) {
+  claim fails == (old @sheets[sheet].marks.size == most_marks)
   claim if fails { identical(self, old self) }
+  claim if succeeds {
+    @sheets[sheet].marks == old @sheets[sheet].marks + [old mark]
+  }
 
   if @sheets[sheet].marks.size == most_marks { fail Refusal.too_many_marks }
   @sheets[sheet].marks.push(mark)

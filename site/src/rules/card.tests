@@ -1,4 +1,5 @@
-import ./strokes { straight }
+import ./easing { eased }
+import ./strokes { scribble, straight }
 
 fn across(y: F64) -> Zip { Zip { track: straight(100.0, y, 800.0, y), tape: :gold } }
 
@@ -45,4 +46,30 @@ test "sheets can come and go in any order, and one always stays" (steps: List<u8
 
     expect card.sheets.size == count
   }
+}
+
+// `sew` would panic if fitting a track left it closer to another than a sheet allows.
+test "whatever is drawn, it's sewn or refused, even on a crowded sheet" (
+  scribbles: List<List<(u8, u8)>>,
+) {
+  var card = Card.blank()
+  for corners in scribbles[..min(scribbles.size, 10)] {
+    zip = Zip { track: eased(scribble(corners)) else continue, tape: :gold }
+    count = card.sheets[0].zips.size
+    card.sew(0, zip) catch _ { continue }
+    expect card.sheets[0].zips.size == count + 1
+  }
+}
+
+test "a zipper that's cut short at any slant is still sewn, though its start is rounded" {
+  var slants = 0
+  for step in 0..60 {
+    var card = Card.blank()
+    card.sew(0, across(200.0))
+    card.sew(0, Zip { track: straight(300.0, 110.0, 130.0 + 11.0 * F64(step), 660.0), tape: :gold })
+    if card.sheets[0].zips[1].track.start.y == 256 { slants += 1 }
+  }
+
+  // Some start with no room to spare.
+  expect slants > 0
 }

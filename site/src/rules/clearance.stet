@@ -1,6 +1,6 @@
 // A zipper can't be sewn across another, across itself or off the cloth. So a track is cut down to
 // its longest part that has room.
-import ./geometry { Point, Spot, distance, kept_inside }
+import ./geometry { Point, Spot, card_height, card_width, distance, kept_inside }
 import ./track { Track, Turns, full_circle }
 
 // The teeth of two zippers stay this far apart, which leaves some cloth between their tapes.
@@ -9,6 +9,43 @@ pub const edge_clearance = 40.0
 
 // Teeth that are fewer than this many apart are close just because they follow each other.
 const neighborhood = 10
+
+// A track is fitted and then moved to start on a whole spot, which can cost it up to this much
+// room.
+const rounding = 1.0
+
+// Whether a zipper stays on the card, and doesn't come back on itself. This and `are_apart` judge
+// what `fitted` makes, so they share no code with it.
+pub fn lies_clear(track: Track) -> Bool {
+  spec teeth = track.spine()
+  claim result == every i, at in teeth {
+    39.0 <= at.x <= 921.0
+      and 39.0 <= at.y <= 681.0
+      and every earlier in 0..i - 9 { distance(at, teeth[earlier]) >= 55.0 }
+  }
+
+  spine = track.spine()
+  margin = edge_clearance - rounding
+  for i, at in spine {
+    is_on_card = margin <= at.x <= card_width - margin and margin <= at.y <= card_height - margin
+    if not is_on_card or not keeps_off(at, spine[..max(i + 1 - neighborhood, 0)]) { return false }
+  }
+
+  true
+}
+
+pub fn are_apart(track: Track, other: Track) -> Bool {
+  claim result == every at in track.spine() {
+    every tooth in other.spine() { distance(at, tooth) >= 55.0 }
+  }
+
+  teeth = other.spine()
+  track.spine().all(at => keeps_off(at, teeth))
+}
+
+fn keeps_off(at: Point, teeth: [Point]) -> Bool {
+  teeth.all(tooth => distance(at, tooth) >= clearance - rounding)
+}
 
 // Returns none if no part that has room is long enough to work.
 pub fn fitted(track: Track, others: [Track]) -> Track? {

@@ -1,7 +1,27 @@
+import bytes { Bytes }
 import ../art/sample { sample_card }
-import ./card { Sheet, Zip }
-import ./geometry { Spot }
-import ./track { Track }
+import ./card { Mark, Zip }
+import ./geometry { Across, Down, Spot }
+import ./supplies { Cloth }
+import ./track { Heading, Track, Turn }
+
+// These are written as a card is, but keep none of its rules.
+data LooseSheet { id: u8, cloth: Cloth, marks: List<Mark>, zips: List<Zip> }
+data LooseCard { sheets: List<LooseSheet> }
+LooseCard is Bytes
+
+// The bytes of a card that has these tracks in the second of its two sheets.
+fn forged(tracks: [Track]) -> List<u8> {
+  top = LooseSheet { id: 0, cloth: :linen, marks: [], zips: [] }
+  zips = tracks.map(track => Zip { track, tape: :ink })
+  bytes.encode(LooseCard { sheets: [top, LooseSheet { ..top, id: 1, zips }] })
+}
+
+fn opens(written: [u8]) -> Bool { card_in(codec.base64_url(written)) is not none }
+
+fn run(x: Across, y: Down, heading: Heading, teeth: Int, turn: Turn = 0) -> Track {
+  Track { start: Spot { x, y }, heading, turns: List.filled(teeth - 1, turn) }
+}
 
 test "the sample card makes a link that's short enough to send" {
   code = code_of(sample_card())
@@ -14,12 +34,39 @@ test "a link that's been cut short is never taken for a card" {
 }
 
 test "a link can't smuggle in a bend that's too tight" {
-  track = Track { start: Spot { x: 300, y: 300 }, heading: 0, turns: List.filled(13, 20) }
-  card = Card { sheets: [Sheet { id: 0, cloth: :linen, zips: [Zip { track, tape: :ink }] }] }
-  var forged = bytes.encode(card)
-  turns = forged.find_bytes(List.filled(13, u8(20))) else panic("the turns are written as bytes")
-  forged[turns] = 19
-  expect card_in(codec.base64_url(forged)) is not none
-  forged[turns] = 21
-  expect card_in(codec.base64_url(forged)) is none
+  var written = forged([run(300, 300, 0, 14, turn: 20)])
+  turns = written.find_bytes(List.filled(13, u8(20))) else panic("the turns are written as bytes")
+  written[turns] = 19
+  expect opens(written)
+  written[turns] = 21
+  expect not opens(written)
+}
+
+test "a link can't smuggle in zippers that cross, or whose tapes would touch" {
+  level = run(200, 300, 0, 60)
+  expect not opens(forged([level, run(400, 100, 180, 60)]))
+  expect not opens(forged([level, level]))
+  expect not opens(forged([level, run(200, 600, 0, 60), run(200, 354, 0, 60)]))
+  expect opens(forged([level, run(200, 600, 0, 60), run(200, 355, 0, 60)]))
+}
+
+test "a link can't smuggle in a zipper that comes back on itself" {
+  // At five degrees a tooth, the 64th is 61 from the first, and the 65th is just under 55.
+  expect opens(forged([run(480, 200, 0, 64, turn: 10)]))
+  expect not opens(forged([run(480, 200, 0, each(65, 72, 100), turn: 10)]))
+}
+
+test "a link can't smuggle in a zipper that leaves the card by any edge" {
+  // Fourteen teeth reach 91 from their start, and may come within 39 of an edge.
+  for (margin, is_allowed) in [(40, true), (38, false), (-20, false)] {
+    reach = 91 + margin
+    leaving = each(
+      run(960 - reach, 300, 0, 14),
+      run(300, 720 - reach, 180, 14),
+      run(reach, 300, 360, 14),
+      run(300, reach, 540, 14),
+    )
+
+    expect opens(forged([leaving])) == is_allowed
+  }
 }

@@ -31,7 +31,7 @@ test "a sheet is found once most of it is uncovered, and not at the first glimps
   expect depths == [0, 0, 0, 1, 0]
 }
 
-// A link that was written by hand can hold tracks that cross, or that run off the card.
+// No card has tracks that cross or that run off it, but laying them mustn't rely on that.
 test "any tracks at all can be laid and opened" (shapes: List<(Spot, Heading, Turn, u8)>) {
   tracks = shapes[..min(shapes.size, 3)].map(((start, heading, turn, extra)) => {
     Track { start, heading, turns: List.filled(13 + Int(extra) % 60, turn) }

@@ -1,6 +1,8 @@
 import test_tabs { css, open_tab, wait }
 import ../gestures { move_to, open_calm, press_at, pull_to, surface, tap_slider }
-import ../reading { attribute_of, opening_of, percent_open, points_in, sheets_drawn, slider_of, teeth_of }
+import ../reading {
+  attribute_of, opening_of, percent_open, points_in, sheets_drawn, slider_of, teeth_of,
+}
 import ../rules/geometry { encloses, point }
 
 with test_tabs
