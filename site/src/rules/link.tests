@@ -17,7 +17,12 @@ fn forged(tracks: [Track]) -> List<u8> {
   bytes.encode(LooseCard { sheets: [top, LooseSheet { ..top, id: 1, zips }] })
 }
 
-fn opens(written: [u8]) -> Bool { card_in(codec.base64_url(written)) is not none }
+// A forger can make a seal, or leave it off.
+fn opens(written: [u8]) -> Bool {
+  body = codec.base64_url(written)
+  expect card_in(seal_for(body) + body) == card_in(body)
+  card_in(body) is not none
+}
 
 fn run(x: Across, y: Down, heading: Heading, teeth: Int, turn: Turn = 0) -> Track {
   Track { start: Spot { x, y }, heading, turns: List.filled(teeth - 1, turn) }
@@ -31,6 +36,25 @@ test "the sample card makes a link that's short enough to send" {
 test "a link that's been cut short is never taken for a card" {
   code = code_of(sample_card())
   for size in 0..code.size { expect card_in(code[..size]) is none }
+}
+
+test "a link with a letter changed, dropped or doubled is never taken for a card" {
+  code = code_of(sample_card()).bytes.list()
+  for at, letter in code {
+    (before, after) = (code[..at], code[at + 1..])
+    for other in "Aa0_.".bytes {
+      if other != letter { expect card_in(concat([before, [other], after])) is none }
+    }
+
+    expect card_in(concat([before, after])) is none
+    expect card_in(concat([before, [letter, letter], after])) is none
+  }
+}
+
+test "links that have already been sent still open, with a seal or from before there were any" {
+  body = "gZfwogTYXRmHw95f4QBgwA_CYAGhAgEXD12D9GFwZ12Igout-LIYyBksAU0DAwMDAwMDAwMDAwMDAMBGL8APwmA"
+  card = card_in(each("v2.5cec7c36.", "") + body) else panic("it was refused")
+  expect card.tracks() == [[], [run(200, 300, 0, 14, turn: 3)]]
 }
 
 test "a link can't smuggle in a bend that's too tight" {

@@ -89,8 +89,11 @@ test "the maker is warned before sending a card whose message can't be reached" 
     == ["Your friend can't get past sheet 1 yet. It needs a zipper that they can pull."]
 }
 
-test "a link that's been cut short says so" {
-  tab = open_calm(sample_link()[..300])
+test "a link that's been cut short or changed says so" {
+  whole = sample_link()
+
+  // Without its checksum, the second would open and say SOMETHANG.
+  tab = open_calm(each(Text(whole[..300]), whole.replace("TUVUSElOR", "TUVUSEFOR")))
   expect tab.is_visible("This card didn't arrive whole")
   tab.click("Make a card of your own")
   expect tab.is_visible("Zip Open the Page")
