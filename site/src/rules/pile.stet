@@ -44,7 +44,7 @@ pub type Pile {
   claim every method except [refit, lift, put_back, hand_to] { @lifted == old @lifted }
   claim every method except [hand_to] { @holder == old @holder }
 
-spec fn Pile.has_seams_as(self, other: Pile) -> Bool {
+pub spec fn Pile.has_seams_as(self, other: Pile) -> Bool {
   @layers.size == other.layers.size
     and every i in 0..@layers.size { @layers[i].has_seams_as(other.layers[i]) }
 }
@@ -161,7 +161,7 @@ pub fn Pile.sliders(self) -> List<Slider> {
 }
 
 // A point of a sheet is uncovered if every sheet that lies over it is open at that point.
-spec fn Pile.is_uncovered(self, sheet: Int, at: Point) -> Bool {
+pub spec fn Pile.is_uncovered(self, sheet: Int, at: Point) -> Bool {
   @lifted <= sheet < @layers.size and every above in @lifted..sheet {
     any zipper in @layers[above].zippers { zipper.shows(at) }
   }
@@ -244,6 +244,7 @@ pub fn Pile.pull(edit self, slider: Slider, goal: Int) -> Int {
   }
 
   // No other zipper is touched.
+  claim every i, layer in @layers { i == slider.sheet or identical(layer, before.layers[i]) }
   claim every other: Slider {
     if before.has(other) and other != slider {
       @has(other) and identical(@zipper(other), before.zipper(other))
@@ -288,7 +289,15 @@ pub fn Pile.sway(edit self, seconds: F64) {
   }
 }
 
+pub spec fn Layer.is_settled(self) -> Bool {
+  every zipper in @zippers { zipper.is_settled() }
+}
+
 pub fn Pile.settle(edit self) {
+  claim every i, layer in @layers {
+    layer.is_settled() and if (old @layers)[i].is_settled() { identical(layer, (old @layers)[i]) }
+  }
+
   for edit layer in @layers {
     for edit zipper in layer.zippers { zipper.settle() }
   }

@@ -117,7 +117,15 @@ pub fn Zipper.sway(edit self, seconds: F64) {
   if @parted == 0 or (slack.abs() < 0.2 and @swing.abs() < 2.0) { @settle() }
 }
 
+// Whether the lips hang exactly as `settle` leaves them.
+pub spec fn Zipper.is_settled(self) -> Bool {
+  identical(@droop, resting_droop(@parted)) and identical(@swing, 0.0)
+}
+
 pub fn Zipper.settle(edit self) {
+  claim @is_settled()
+  claim if old @is_settled() { identical(self, old self) }
+
   @droop = resting_droop(@parted)
   @swing = 0.0
 }
