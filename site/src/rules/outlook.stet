@@ -1,5 +1,5 @@
 // What a friend could get to, by pulling each slider as far as it goes, from the top sheet down.
-import ./geometry { point }
+import ./geometry { Point, point }
 import ./pile { Pile, Slider }
 import ./track { Track }
 import ./zipper { Zipper }
@@ -9,8 +9,8 @@ const columns = 48
 const rows = 36
 const cell = 20.0
 
-// How much of the last sheet has to be uncovered, out of all that can be, for it to count as found.
-const enough_to_find = 0.7
+// How much of a sheet has to be uncovered, out of all that can be, for it to count as found.
+const percent_to_find = 70
 
 // `areas` has how much of each sheet can be uncovered.
 pub type Outlook { pub readonly opened: Pile, areas: List<Int> }
@@ -18,6 +18,7 @@ pub type Outlook { pub readonly opened: Pile, areas: List<Int> }
 
   // Nothing in `opened` is out of a friend's reach, and nothing is left there for them to open.
   claim every sheet in 0..@opened.layers.size { is_opened(@opened, sheet) }
+  claim every sheet, area in @areas { area == area_in_view(@opened, sheet) }
 
 // Whether a sheet's sliders have all gone as far as they can, and its cloth has stopped swinging.
 spec fn is_opened(pile: Pile, sheet: Int) -> Bool {
@@ -77,34 +78,90 @@ fn open_sheet(edit pile: Pile, sheet: Int) {
   pile.settle()
 }
 
+fn grid_point(index: Int) -> Point {
+  point(F64(index % columns) + 0.5, F64(index / columns) + 0.5) * cell
+}
+
+spec fn area_in_view(pile: Pile, sheet: Int) -> Int {
+  opaque
+
+  claim result >= 0 and (result > 0) == is_in_view(pile, sheet)
+
+  range_list(0, columns * rows).count(index => pile.is_uncovered(sheet, grid_point(index)))
+}
+
+spec fn is_in_view(pile: Pile, sheet: Int) -> Bool {
+  any index in 0..columns * rows { pile.is_uncovered(sheet, grid_point(index)) }
+}
+
 fn area_uncovered(pile: Pile, sheet: Int) -> Int {
+  claim result == area_in_view(pile, sheet)
+
   cover = pile.cover_of(sheet)
   var area = 0
-  for row in 0..rows {
-    for column in 0..columns {
-      if cover.shows(point(F64(column) + 0.5, F64(row) + 0.5) * cell) { area += 1 }
-    }
+  for index in 0..columns * rows {
+    if cover.shows(grid_point(index)) { area += 1 }
   }
 
   area
 }
 
-pub fn Outlook.can_be_seen(self, sheet: Int) -> Bool { (@areas.get(sheet) else 0) > 0 }
+pub fn Outlook.can_be_seen(self, sheet: Int) -> Bool {
+  claim result == is_in_view(@opened, sheet)
 
-pub fn Outlook.is_stuck(self, slider: Slider) -> Bool { @opened.zipper(slider).parted == 0 }
+  (@areas.get(sheet) else 0) > 0
+}
+
+// A slider can't leave its stop unless its first two teeth are uncovered.
+spec fn cannot_start(pile: Pile, sheet: Int, zipper: Zipper) -> Bool {
+  zipper.seam.size < 2 or any tooth in 0..2 { not pile.is_uncovered(sheet, zipper.seam[tooth].at) }
+}
+
+pub fn Outlook.is_stuck(self, slider: Slider) -> Bool {
+  require @opened.has(slider)
+  claim result == cannot_start(@opened, slider.sheet, @opened.zipper(slider))
+
+  @opened.zipper(slider).parted == 0
+}
 
 pub fn Outlook.stuck_in(self, sheet: Int) -> Int {
-  @opened.sliders().count(slider => slider.sheet == sheet and @is_stuck(slider))
+  claim if 0 <= sheet < @opened.layers.size {
+    result == @opened.layers[sheet].zippers.count(zipper => cannot_start(@opened, sheet, zipper))
+  }
+
+  layer = @opened.layers.get(sheet) else return 0
+  layer.zippers.count(zipper => zipper.parted == 0)
 }
 
 // The lowest sheet that can be seen, which is the bottom one in a card that's well made.
-pub fn Outlook.last_sheet(self) -> Int { @areas.find_last_where(area => area > 0) else 0 }
+pub fn Outlook.last_sheet(self) -> Int {
+  claim every sheet in 0..@areas.size { is_in_view(@opened, sheet) == (sheet <= result) }
+
+  @areas.find_last_where(area => area > 0) else 0
+}
+
+// Whether some of a sheet shows in this pile, and that's at least 70% of what the outlook uncovers.
+spec fn Outlook.is_found(self, pile: Pile, sheet: Int) -> Bool {
+  is_in_view(pile, sheet) and 10 * area_in_view(pile, sheet) >= 7 * area_in_view(@opened, sheet)
+}
 
 // The lowest sheet that's well uncovered in a pile of this card, with none of its sheets lifted
 // off.
 pub fn Outlook.depth_found(self, pile: Pile) -> Int {
-  for sheet in reverse 1..=@last_sheet() {
-    if F64(area_uncovered(pile, sheet)) >= enough_to_find * F64(@areas[sheet]) { return sheet }
+  require pile.lifted == 0, pile.layers.size == @areas.size
+  claim result == 0 or @is_found(pile, result)
+  claim every deeper in result + 1..@areas.size { not @is_found(pile, deeper) }
+
+  // Nobody is told that they've found a sheet while one above it is still shut.
+  claim every above in 0..result { not pile.layers[above].is_shut() }
+
+  // A friend who pulls every slider gets as deep as the maker was told.
+  claim if identical(pile, @opened) and not @areas.is_empty() { result == @last_sheet() }
+
+  // This looks below the last sheet too, since a long zipper can show more when it's partly open.
+  for sheet in reverse 1..@areas.size {
+    area = area_uncovered(pile, sheet)
+    if area > 0 and 100 * area >= percent_to_find * @areas[sheet] { return sheet }
   }
 
   0
