@@ -1,3 +1,4 @@
+import router
 import site
 import widgets/shortcuts { Command }
 import widgets/toasts
@@ -50,7 +51,8 @@ view Page() {
   <div on.keydown={if @keys.press(event, commands) is some(shortcut) { run(shortcut) }}>
     match visit.purpose {
       :making => <Workshop/>
-      :opening => <Gift/>
+      // A new link starts a new screen, or finding one card's message would give away the next's.
+      :opening => <Gift key={router.fragment()}/>
       :broken_link => <BrokenLink/>
     }
     <toasts.ToastList/>

@@ -114,6 +114,33 @@ test "a zipper that cuts off the message is pointed out, and a friend isn't told
   expect hint(tab) == "That's as far as this card opens." and tab.count(css(".confetti")) == 0
 }
 
+test "finding one card's message doesn't give away the next card's" {
+  tab = open_calm(sample_link())
+  for sheet in 1..=3 { tap_slider(tab, sheet) }
+  expect hint(tab) == "You found it! YOU ARE LOVED"
+  var next = sample_card()
+  next.sheets[3].marks.truncate(1)
+  tab.visit("/#{link.code_of(next)}")
+  expect hint(tab) == "There's something inside. Pull the zipper!"
+  expect tab.count(css(".confetti")) == 0
+}
+
+test "a slider is out of a friend's reach just when its maker is told that it's hidden" {
+  (start, is_hidden) = each((190.0, true), (330.0, false))
+  tab = open_blank_card()
+  draw(tab, [(200.0, 340.0), (760.0, 340.0)])
+  tab.click("Sheet 2")
+  draw(tab, [(start, 370.0), (630.0, 370.0)])
+  expect tab.is_visible("1 slider hidden") == is_hidden
+  tab.click("Send")
+  expect tab.count(css(".alert.warning")) == if is_hidden { 1 } else { 0 }
+  tab.click("Done")
+  tab.click("Preview")
+  for sheet in 1..=2 { tap_slider(tab, sheet) }
+  expect (percent_open(tab, 2), hint(tab))
+    == if is_hidden { (0, "That's as far as this card opens.") } else { (100, "You found it!") }
+}
+
 test "work in another tab doesn't disturb a card that's being opened" {
   friend = open_calm(sample_link())
   tap_slider(friend, 1)
