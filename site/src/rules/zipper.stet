@@ -96,6 +96,13 @@ fn Zipper.tooth(self, index: Int, side: Side, tape: [Point]) -> Tooth {
 pub fn Zipper.opening(self) -> List<Point> {
   claim result.is_empty() == (@parted == 0)
 
+  // It runs out along the left lip as far as the slider, and back along the right one.
+  claim if @parted > 0 {
+    result.size == 2 * @parted + 1 and every i in 0..=@parted {
+      identical(result[i], @lip(:left)[i]) and identical(result[2 * @parted - i], @lip(:right)[i])
+    }
+  }
+
   if @parted == 0 { return [] }
   @lip(:left)[..=@parted] + @lip(:right)[..@parted].reversed()
 }
