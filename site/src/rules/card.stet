@@ -27,8 +27,7 @@ pub type Sheet {
   pub marks: List<Mark> = [],
   pub readonly zips: List<Zip> = [],
 } where marks.size <= most_marks and zips.size <= most_zippers
-  // No zipper leaves the card, or crosses itself or another. A link is tested for this as it's
-  // read.
+  // No zipper leaves the card, or crosses itself or another. Reading a link tests this.
   claim every zip in @zips { lies_clear(zip.track) }
   claim every later in 0..@zips.size {
     every earlier in 0..later { are_apart(@zips[later].track, @zips[earlier].track) }
@@ -76,6 +75,8 @@ pub fn Sheet.sew(edit self, zip: Zip) {
   }
 
   track = @room_for(zip.track)
+
+  // Fitting isn't proved, so its answer is checked.
   if not lies_clear(track) or not @zips.all(other => are_apart(track, other.track)) {
     panic("a track that was fitted has no room")
   }

@@ -10,8 +10,7 @@ pub const edge_clearance = 40.0
 // Teeth that are fewer than this many apart are close just because they follow each other.
 const neighborhood = 10
 
-// A track is fitted and then moved to start on a whole spot, which can cost it up to this much
-// room.
+// Moving a fitted track to start on a whole spot can cost it up to this much room.
 const rounding = 1.0
 
 // Whether a zipper stays on the card, and doesn't come back on itself. This and `are_apart` judge

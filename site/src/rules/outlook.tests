@@ -129,8 +129,7 @@ test "even the shortest zipper isn't missed by the grid" (start: Spot, heading: 
 }
 
 // The outlook only tries sliders pulled all the way, so this is how far it can be out. The belly of
-// an upright opening moves with the slider. On a longer zipper, the lips near the stop close in
-// too.
+// an upright opening moves with the slider. On a longer zipper, the lips by the stop narrow too.
 test "a zipper of up to 115 teeth never shows much more part open than wide open" (
   corners: List<(u8, u8)>,
   pull: u8,

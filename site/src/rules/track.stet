@@ -45,11 +45,7 @@ pub fn Track.headings(self) -> List<Int> {
   claim every heading in result { heading.abs() <= furthest_heading }
 
   var headings: List<Int> = [@heading]
-  for i, turn in @turns {
-    invariant every heading in headings { heading.abs() <= full_circle + sharpest_turn * i }
-
-    headings.push(headings[i] + turn)
-  }
+  for i, turn in @turns { headings.push(headings[i] + turn) }
 
   headings
 }
