@@ -150,3 +150,38 @@ test "work in another tab doesn't disturb a card that's being opened" {
   friend.click("Make your own")
   expect zippers_in(friend, 1) == 0
 }
+
+fn embroider(tab: BrowserTab, sheet: Int, phrase: Str, x: F64, y: F64) {
+  tab.click("Sheet {sheet}")
+  tab.click("Words")
+  tab.type("Your words", phrase)
+  draw(tab, [(x, y)])
+}
+
+test "a message that stays under the cloth is pointed out, and a friend isn't told they've found it" {
+  tab = open_blank_card()
+  draw(tab, [(120.0, 200.0), (840.0, 200.0)])
+  embroider(tab, 2, "Marry me", 480.0, 620.0)
+  tab.click("Preview")
+  tap_slider(tab, 1)
+  expect hint(tab) == "That's as far as this card opens." and tab.count(css(".confetti")) == 0
+  tab.click("Back to my card")
+  expect tab.is_visible("Message hidden")
+  tab.click("Send")
+  expect tab.texts(css(".alert"))
+    == ["Your friend can get to sheet 2, but the cloth above hides its message."]
+}
+
+test "opening a big zipper doesn't find a message that's under a small one" {
+  tab = open_blank_card()
+  draw(tab, [(120.0, 200.0), (840.0, 200.0)])
+  draw(tab, [(360.0, 600.0), (600.0, 600.0)])
+  embroider(tab, 2, "Yes", 480.0, 600.0)
+  tab.click("Preview")
+  tab.press_in("Zipper 1 in sheet 1", "end")
+  wait(1s)
+  expect hint(tab) == "Keep going. There's more to uncover."
+  tab.press_in("Zipper 2 in sheet 1", "end")
+  wait(1s)
+  expect hint(tab) == "You found it! Yes"
+}
