@@ -166,3 +166,35 @@ pub fn Outlook.depth_found(self, pile: Pile) -> Int {
 
   0
 }
+
+// How far a friend has got. `depth` is the lowest sheet that they've uncovered well.
+pub data Progress { depth: Int = 0, has_found_message: Bool = false }
+
+// How many of these points of the bottom sheet show.
+spec fn count_in_view(pile: Pile, points: [Point]) -> Int {
+  points.count(at => pile.is_uncovered(pile.layers.size - 1, at))
+}
+
+// `message` has points along the message, which is on the bottom sheet.
+pub fn Outlook.progress(self, pile: Pile, message: [Point]) -> Progress {
+  require pile.lifted == 0, pile.layers.size == @areas.size
+  spec bottom = @areas.size - 1
+  spec is_showing = message.is_empty() or any at in message { pile.is_uncovered(bottom, at) }
+  claim result.depth == @depth_found(pile)
+
+  // Nobody is told that they've found a message that they can't see, or of which there's much more
+  // to uncover.
+  claim if result.has_found_message {
+    0 < result.depth == bottom
+      and is_showing
+      and 10 * count_in_view(pile, message) >= 9 * count_in_view(@opened, message)
+  }
+
+  // A friend who pulls every slider is told, if they can see any of it.
+  claim if identical(pile, @opened) and 0 < @last_sheet() == bottom and is_showing {
+    result.has_found_message
+  }
+
+  depth = @depth_found(pile)
+  Progress { depth, has_found_message: depth > 0 and depth == @areas.size - 1 }
+}

@@ -1,4 +1,5 @@
 // The card that's on the desk, and how far each of its zippers is open.
+import ../art/message { message_of }
 import ../rules/card { Card }
 import ../rules/outlook { Outlook }
 import ../rules/pile { Holder, Pile, Slider }
@@ -19,6 +20,7 @@ fn first_pile() -> Pile { Pile(@card.tracks()) }
 
 live tracks = @card.tracks()
 pub live outlook = Outlook(@tracks)
+pub live message = message_of(@card)
 
 // The rules are proved of the pile, and the card is what's drawn, so the two have to match.
 tested claim @pile.tracks() == @card.tracks()

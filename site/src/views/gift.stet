@@ -2,6 +2,7 @@
 import icons { Icon }
 import router
 import ../rules/card { Sheet }
+import ../rules/outlook { Progress }
 import ../state/desk
 import ../state/work
 import ./card_view { CardView }
@@ -9,10 +10,9 @@ import ./confetti { Confetti }
 import ./sound_switch { SoundSwitch }
 
 pub view Gift() {
-  var depth = 0
+  var progress = Progress {}
   live is_preview = desk.card == work.card and router.arrival != :loaded
   live last = desk.outlook.last_sheet()
-  live is_found = @depth > 0 and @depth == desk.card.sheets.size - 1
   live teeth_parted = desk.pile.sliders().map(slider => desk.pile.zipper(slider).parted)
 
   // Measuring what shows is too slow for every frame, so it waits for the sliders to pause.
@@ -20,7 +20,7 @@ pub view Gift() {
     restart on @teeth_parted, desk.is_moving
 
     await sleep(120ms)
-    @depth = desk.outlook.depth_found(desk.pile)
+    @progress = desk.outlook.progress(desk.pile, desk.message)
   }
 
   <div class="gift">
@@ -37,15 +37,15 @@ pub view Gift() {
     <main class="stage">
       <CardView/>
       <p class="hint" role="status">
-        if @is_found {
+        if @progress.has_found_message {
           "You found it!"
-          <span class="sr-only">{words_on(desk.card.sheets[@depth])}</span>
+          <span class="sr-only">{words_on(desk.card.sheets[@progress.depth])}</span>
         } else {
-          {encouragement(@depth, @last, desk.pile.layers[0].is_shut())}
+          {encouragement(@progress.depth, @last, desk.pile.layers[0].is_shut())}
         }
       </p>
     </main>
-    if @is_found { <Confetti/> }
+    if @progress.has_found_message { <Confetti/> }
   </div>
 }
 
