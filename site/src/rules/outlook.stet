@@ -12,6 +12,9 @@ const cell = 20.0
 // How much of a sheet has to be uncovered, out of all that can be, for it to count as found.
 const percent_to_find = 70
 
+// And the same for the message on the bottom sheet.
+const percent_to_read = 90
+
 // `areas` has how much of each sheet can be uncovered.
 pub type Outlook { pub readonly opened: Pile, areas: List<Int> }
   claim @opened.lifted == 0 and @areas.size == @opened.layers.size
@@ -175,6 +178,13 @@ spec fn count_in_view(pile: Pile, points: [Point]) -> Int {
   points.count(at => pile.is_uncovered(pile.layers.size - 1, at))
 }
 
+fn count_uncovered(pile: Pile, points: [Point]) -> Int {
+  claim result == count_in_view(pile, points)
+
+  cover = pile.cover_of(pile.layers.size - 1)
+  points.count(at => cover.shows(at))
+}
+
 // `message` has points along the message, which is on the bottom sheet.
 pub fn Outlook.progress(self, pile: Pile, message: [Point]) -> Progress {
   require pile.lifted == 0, pile.layers.size == @areas.size
@@ -196,5 +206,22 @@ pub fn Outlook.progress(self, pile: Pile, message: [Point]) -> Progress {
   }
 
   depth = @depth_found(pile)
-  Progress { depth, has_found_message: depth > 0 and depth == @areas.size - 1 }
+  if depth == 0 or depth < @areas.size - 1 { return Progress { depth } }
+  shown = count_uncovered(pile, message)
+  is_enough = shown > 0 and 100 * shown >= percent_to_read * count_uncovered(@opened, message)
+  Progress { depth, has_found_message: message.is_empty() or is_enough }
+}
+
+// How much of a message shows once every slider has been pulled.
+pub type Sight = whole | part | nothing
+
+pub fn Outlook.sight_of(self, message: [Point]) -> Sight {
+  require not @areas.is_empty()
+  spec bottom = @areas.size - 1
+  claim (result == :whole) == every at in message { @opened.is_uncovered(bottom, at) }
+  claim (result == :nothing)
+    == (not message.is_empty() and every at in message { not @opened.is_uncovered(bottom, at) })
+
+  shown = count_uncovered(@opened, message)
+  if shown == message.size { :whole } else if shown > 0 { :part } else { :nothing }
 }

@@ -21,6 +21,7 @@ fn first_pile() -> Pile { Pile(@card.tracks()) }
 live tracks = @card.tracks()
 pub live outlook = Outlook(@tracks)
 pub live message = message_of(@card)
+pub live message_sight = @outlook.sight_of(@message)
 
 // The rules are proved of the pile, and the card is what's drawn, so the two have to match.
 tested claim @pile.tracks() == @card.tracks()

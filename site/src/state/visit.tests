@@ -185,3 +185,17 @@ test "opening a big zipper doesn't find a message that's under a small one" {
   wait(1s)
   expect hint(tab) == "You found it! Yes"
 }
+
+test "a message that's wider than its opening is pointed out, and can still be found" {
+  tab = open_blank_card()
+  draw(tab, [(330.0, 340.0), (630.0, 340.0)])
+  embroider(tab, 2, "Many happy returns", 480.0, 350.0)
+  expect tab.is_visible("Partly hidden")
+  tab.click("Send")
+  expect tab.texts(css(".alert"))
+    == ["Your friend can get to sheet 2, but the cloth above hides part of its message."]
+  tab.click("Done")
+  tab.click("Preview")
+  tap_slider(tab, 1)
+  expect hint(tab) == "You found it! Many happy returns"
+}

@@ -54,8 +54,12 @@ fn zip_up() { desk.put_back() }
 fn encouragement(depth: Int, last: Int, is_shut: Bool) -> Text {
   if last == 0 { return "Made by hand, just for you." }
   if is_shut { return "There's something inside. Pull the zipper!" }
-  if depth >= last { return "That's as far as this card opens." }
-  "Keep going. {(last - depth).with_noun("more sheet", "more sheets")} to open."
+  if depth < last { return "Keep going. {(last - depth).with_noun("more sheet", "more sheets")} to open." }
+  if depth == desk.card.sheets.size - 1 and desk.message_sight != :nothing {
+    return "Keep going. There's more to uncover."
+  }
+
+  "That's as far as this card opens."
 }
 
 // The message, for someone who can't see it.

@@ -32,6 +32,11 @@ pub view Share(on.close) {
         <p class="alert warning">
           "Your friend can't get past sheet {desk.outlook.last_sheet() + 1} yet. It needs a zipper that they can pull."
         </p>
+      } else if desk.message_sight != :whole {
+        hidden = if desk.message_sight == :part { "part of its message" } else { "its message" }
+        <p class="alert warning">
+          "Your friend can get to sheet {desk.card.sheets.size}, but the cloth above hides {hidden}."
+        </p>
       }
       if @address.size > comfortable_length {
         <p class="alert">

@@ -74,6 +74,10 @@ view Caption(sheet: Sheet, position: Int) {
     <small class="trouble">"No way in"</small>
   } else if stuck > 0 {
     <small class="trouble">"{stuck.with_noun("slider", "sliders")} hidden"</small>
+  } else if position == desk.card.sheets.size - 1 and desk.message_sight != :whole {
+    <small class="trouble">
+      if desk.message_sight == :part { "Partly hidden" } else { "Message hidden" }
+    </small>
   } else if position < desk.pile.lifted {
     <small>"Lifted off"</small>
   } else {
