@@ -1,7 +1,7 @@
-import ./geometry { distance, point }
+import ./geometry { Spot, distance, point }
 import ./seam { seams_of }
 import ./strokes { sewn, straight }
-import ./track { Track }
+import ./track { Track, Turn, Turns }
 
 // Where these points go when each zipper is pulled this much of the way.
 fn warped(points: [Point], tracks: [Track], fraction: F64) -> List<Point> {
@@ -51,4 +51,36 @@ test "whatever is sewn, the cloth along a rib stays in order, and goes with its 
       }
     }
   }
+}
+
+// Points along a rib, from its root to its tip.
+fn along_rib(station: Station, side: Side) -> List<Point> {
+  List.filled_by(19, i => {
+    station.at + station.across * (side.sign * station.reach(side) * F64(i + 1) / 20.0)
+  })
+}
+
+fn folds_over(station: Station, side: Side, tracks: [Track]) -> Bool {
+  moved = warped(along_rib(station, side), tracks, 1.0)
+  any i in 1..moved.size {
+    (moved[i] - moved[i - 1]).dot(station.across * side.sign) <= 0.0
+  }
+}
+
+fn bends(runs: [(Turn, Int)]) -> Turns {
+  runs.flat_map(((turn, count)) => List.filled(count, turn))
+}
+
+test "artwork doesn't fold over inside a tight bend" {
+  ending: List<Turn> = [-2, -13, -9, -5, -4, -2, -1, 0, -1, 0, -1]
+  turns = bends([(-20, 25), (-4, 1), (0, 1), (20, 8)]) + ending
+  tracks = [Track { start: Spot { x: 811, y: 344 }, heading: 615, turns }]
+  expect not folds_over(seams_of(tracks)[0][23], :left, tracks)
+}
+
+test "artwork doesn't fold over between a zipper and its own end" {
+  hook: List<Turn> = [-1, -5, -7, -11, -16]
+  turns = hook + bends([(-20, 22), (20, 12), (-20, 6)])
+  tracks = [Track { start: Spot { x: 701, y: 203 }, heading: 658, turns }]
+  expect not folds_over(seams_of(tracks)[0][28], :left, tracks)
 }
