@@ -3,16 +3,20 @@ import ./seam { seams_of }
 import ./strokes { sewn, straight }
 import ./track { Track, Turn, Turns }
 
-// Where these points go when each zipper is pulled this much of the way.
-fn warped(points: [Point], tracks: [Track], fraction: F64) -> List<Point> {
-  seams = seams_of(tracks)
+fn pulled(seams: [Seam], fraction: F64) -> List<Zipper> {
   var zippers = seams.map(seam => Zipper(seam))
   for edit zipper in zippers {
     zipper.slide_to((F64(zipper.last()) * fraction).round().to_int_clamped())
     zipper.settle()
   }
 
-  warp = Warp(zippers)
+  zippers
+}
+
+// Where these points go when each zipper is pulled this much of the way.
+fn warped(points: [Point], tracks: [Track], fraction: F64) -> List<Point> {
+  seams = seams_of(tracks)
+  warp = Warp(pulled(seams, fraction))
   points.map(at => warp.moved(pinned(at, seams)))
 }
 
@@ -32,32 +36,40 @@ test "artwork stays still ahead of the slider, and everywhere while the zipper i
   expect warped([point(300.0, 350.0)], level(), 0.0) == [point(300.0, 350.0)]
 }
 
-test "whatever is sewn, the cloth along a rib stays in order, and goes with its own lip" (
-  scribbles: List<List<(u8, u8)>>,
-) {
-  tracks = sewn(scribbles)
-  for seam in seams_of(tracks) {
-    station = seam[seam.size / 2]
-    for side in Side.all {
-      outward = station.across * side.sign
-      rib = List.filled_by(
-        19,
-        i => station.at + outward * (station.reach(side) * F64(i + 1) / 20.0),
-      )
-      moved = warped(rib, tracks, 1.0)
-      for i in 1..rib.size {
-        expect (moved[i] - moved[i - 1]).dot(outward) > 0.0
-        expect distance(moved[i], station.at) <= station.reach(side) + 0.01
-      }
-    }
-  }
-}
-
 // Points along a rib, from its root to its tip.
 fn along_rib(station: Station, side: Side) -> List<Point> {
   List.filled_by(19, i => {
     station.at + station.across * (side.sign * station.reach(side) * F64(i + 1) / 20.0)
   })
+}
+
+test "whatever is sewn, the cloth along every rib stays in order and in one piece, with its own lip" (
+  scribbles: List<List<(u8, u8)>>,
+) {
+  set_time_limit(2m)
+  seams = seams_of(sewn(scribbles))
+  warp = Warp(pulled(seams, 1.0))
+  for seam in seams {
+    for station in seam {
+      for side in Side.all {
+        outward = station.across * side.sign
+        rib = along_rib(station, side)
+        moved = rib.map(at => warp.moved(pinned(at, seams)))
+        for i in 1..rib.size {
+          expect (moved[i] - moved[i - 1]).dot(outward) > 0.0
+          expect distance(moved[i], station.at) <= station.reach(side) + 0.01
+        }
+
+        // Near its tip, a rib has the cloth of other ribs on each side.
+        for at in rib[rib.size - 3..] {
+          hair = outward.perpendicular() * 0.001
+          (before, after) =
+            (warp.moved(pinned(at - hair, seams)), warp.moved(pinned(at + hair, seams)))
+          expect distance(before, after) < 0.1
+        }
+      }
+    }
+  }
 }
 
 fn folds_over(station: Station, side: Side, tracks: [Track]) -> Bool {
