@@ -5,7 +5,7 @@
 // short so that no two cross, and that's why cloth never folds over itself or another zipper.
 import math { pi }
 import ./clearance { clearance }
-import ./geometry { Point, card_height, card_width, toward }
+import ./geometry { Point, card_height, card_width, distance, toward }
 import ./track { Track, is_gentle_bend, pitch, tape_width }
 
 const longest_rib = 400.0
@@ -127,16 +127,22 @@ fn distance_to_wall(from: F64, speed: F64, far_wall: F64) -> F64 {
   ((if speed > 0.0 { far_wall } else { 0.0 }) - from) / speed
 }
 
-// Where two ribs would cross, the one that has come further stops.
+// Where two ribs would cross, the one that has come further stops. Those of two neighboring teeth
+// both stop, or the strip of cloth between them would twist.
 fn reach_before_ribs(rib: Rib, others: [Rib]) -> F64 {
   var reach = rib.reach
   for other in others {
     (out, along) = crossing(rib, other.root, other.direction) else continue
-    if 0.0 < along <= min(other.reach, out + 0.01) { reach = min(reach, max(out, 0.0)) }
+    if along <= 0.0 or along > other.reach { continue }
+    if along <= out + 0.01 or (along <= out + pitch and are_neighbors(rib, other)) {
+      reach = min(reach, max(out, 0.0))
+    }
   }
 
   reach
 }
+
+fn are_neighbors(a: Rib, b: Rib) -> Bool { distance(a.root, b.root) < 1.5 * pitch }
 
 // How far out along a rib it meets a line, and how many times `direction` that is from `from`.
 fn crossing(rib: Rib, from: Point, direction: Point) -> (F64, F64)? {

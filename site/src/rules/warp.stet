@@ -9,7 +9,9 @@ import ./zipper { Zipper }
 // by the fraction `share` of what the lip does there.
 data Pin { zipper: Int, side: Side, tooth: Int, between: F64, share: F64 }
 
-pub type Pinned { at: Point, pin: Pin? }
+// The strips of cloth between ribs can overlap at their tips. A point that's in two moves with
+// both.
+pub type Pinned { at: Point, pins: List<Pin> }
 
 // How far each point of each lip on a sheet has moved from its seam.
 pub type Warp { left: List<List<Point>>, right: List<List<Point>> }
@@ -27,26 +29,32 @@ fn shifts_of(zipper: Zipper, side: Side) -> List<Point> {
 }
 
 pub fn Warp.moved(self, pinned: Pinned) -> Point {
-  pin = pinned.pin else return pinned.at
-  shifts = if pin.side == :left { @left[pin.zipper] } else { @right[pin.zipper] }
-  pinned.at + shifts[pin.tooth].mix(shifts[pin.tooth + 1], pin.between) * pin.share
+  var at = pinned.at
+  for pin in pinned.pins {
+    shifts = if pin.side == :left { @left[pin.zipper] } else { @right[pin.zipper] }
+    at += shifts[pin.tooth].mix(shifts[pin.tooth + 1], pin.between) * pin.share
+  }
+
+  at
 }
 
 pub fn pinned(at: Point, seams: [Seam]) -> Pinned {
+  var pins = List<Pin>()
   for zipper, seam in seams {
     var before = ahead_of_rib(seam[0], at)
     for tooth in 0..seam.size - 1 {
       after = ahead_of_rib(seam[tooth + 1], at)
       if before >= 0.0 and after < 0.0 {
-        pin = pin_between(zipper, seam, tooth, before / (before - after), at)
-        if pin is not none { return Pinned { at, pin } }
+        if pin_between(zipper, seam, tooth, before / (before - after), at) is some(pin) {
+          pins.push(pin)
+        }
       }
 
       before = after
     }
   }
 
-  Pinned { at, pin: none }
+  Pinned { at, pins }
 }
 
 // How far a point is past a station's two ribs, in the direction that the slider opens.

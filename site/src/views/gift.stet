@@ -54,7 +54,10 @@ fn zip_up() { desk.put_back() }
 fn encouragement(depth: Int, last: Int, is_shut: Bool) -> Text {
   if last == 0 { return "Made by hand, just for you." }
   if is_shut { return "There's something inside. Pull the zipper!" }
-  if depth < last { return "Keep going. {(last - depth).with_noun("more sheet", "more sheets")} to open." }
+  if depth < last {
+    return "Keep going. {(last - depth).with_noun("more sheet", "more sheets")} to open."
+  }
+
   if depth == desk.card.sheets.size - 1 and desk.message_sight != :nothing {
     return "Keep going. There's more to uncover."
   }
