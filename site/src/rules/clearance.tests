@@ -1,5 +1,5 @@
 import ./easing { eased }
-import ./strokes { arc, scribble, sewn, straight, track_of, wave }
+import ./strokes { arc, scribble, sewn, straight, through, track_of, wave }
 
 test "a track that has room is left whole" {
   wavy = track_of(wave(60.0, 300.0))
@@ -50,4 +50,13 @@ test "on a bare sheet, every stroke that isn't a tap becomes a zipper" (
   stroke = scribble(corners)
   small = stroke.map(at => stroke[0].mix(at, 1.0 / F64(1 + shrink % 16)))
   expect fitted(eased(small) else return, []) is not none
+}
+
+test "a stroke that stays close to an edge or a corner isn't taken for a tap" {
+  (from, to) = each(
+    ((5.0, 300.0), (60.0, 300.0)),
+    ((10.0, 10.0), (55.0, 55.0)),
+    ((930.0, 300.0), (1400.0, 300.0)),
+  )
+  expect eased(through([from, to])) is not none
 }
