@@ -12,8 +12,10 @@ const margin = 52.0
 
 const most_rounds = 40
 
-// Returns none for a tap.
 pub fn eased(stroke: [Point]) -> Track? {
+  // Wherever it's drawn, every stroke but a tap gets a track.
+  claim (result is not none) == any at in stroke { distance(at, stroke[0]) >= 12.0 }
+
   inside = stroke.map(at => kept_inside(at, margin))
   if not inside.any(at => distance(at, inside[0]) >= shortest_stroke) { return none }
   track = followed(rounded(steadied(inside)))
