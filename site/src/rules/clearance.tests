@@ -58,5 +58,9 @@ test "a stroke that stays close to an edge or a corner isn't taken for a tap" {
     ((10.0, 10.0), (55.0, 55.0)),
     ((930.0, 300.0), (1400.0, 300.0)),
   )
-  expect eased(through([from, to])) is not none
+  stroke = through([from, to])
+  track = eased(stroke) else panic("it was taken for a tap")
+  expect fitted(track, []) == track and track.turns.size == 13
+  spine = track.spine()
+  expect (spine[13] - spine[0]).dot((stroke[1] - stroke[0]).normalize_or_zero()) > 90.0
 }

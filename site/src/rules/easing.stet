@@ -16,10 +16,19 @@ pub fn eased(stroke: [Point]) -> Track? {
   // Wherever it's drawn, every stroke but a tap gets a track.
   claim (result is not none) == any at in stroke { distance(at, stroke[0]) >= 12.0 }
 
-  inside = stroke.map(at => kept_inside(at, margin))
-  if not inside.any(at => distance(at, inside[0]) >= shortest_stroke) { return none }
-  track = followed(rounded(steadied(inside)))
+  direction = try setting_off(stroke)
+  var line = stroke.map(at => kept_inside(at, margin))
+
+  // Pushing a stroke in from the edge can squash it, and then it goes the way that it set off.
+  if setting_off(line) is none { line = [line[0], line[0] + direction * shortest_stroke] }
+  track = followed(rounded(steadied(line)))
   if fitted(track, []) is none { moved_inside(track) } else { track }
+}
+
+// The direction in which a stroke leaves its start, or none for a tap.
+fn setting_off(stroke: [Point]) -> Point? {
+  away = try stroke.first_where(at => distance(at, stroke[0]) >= shortest_stroke)
+  (away - stroke[0]).normalize_or_zero()
 }
 
 // This is for a track that would have too few teeth left if it were cut off at the card's edge.
