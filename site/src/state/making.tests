@@ -163,3 +163,12 @@ test "a zipper pulls apart yarn that was drawn across it" {
   expect heights[0] < 220.0 and heights[heights.size - 1] > 500.0
   expect not heights.any(y => 220.0 < y < 500.0)
 }
+
+test "yarn that's drawn off the card keeps its slant as far as the edge" {
+  tab = open_calm()
+  tab.click("Yarn")
+  draw(tab, [(660.0, 250.0), (810.0, 175.0), (960.0, 100.0), (1110.0, 25.0)])
+  for at in points_in(attribute_of(tab, newest_mark, "d")) {
+    if at.x < 945.0 { expect at.y.is_near(580.0 - at.x / 2.0, 1.0) }
+  }
+}
