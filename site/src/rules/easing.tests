@@ -61,3 +61,9 @@ test "whatever is drawn, the teeth are evenly spaced and no bend has a radius un
     expect curvature.abs() <= 1.0 / 40.0
   }
 }
+
+test "a stroke that leaves the card gives the same zipper, however fast it's drawn" (x: u8, y: u8) {
+  fast = through([(480.0, 360.0), (1000.0 + F64(x), 4.0 * F64(y) - 300.0)])
+  slow = resampled(fast, 3.0)
+  expect furthest_from(spine_of(slow), spine_of(fast)) < 4.0
+}
