@@ -1,7 +1,9 @@
 // Turns a freehand stroke into a track. Smoothing rounds its corners as well as it can, and then
 // the track follows the result without ever turning harder than teeth allow.
 import ./clearance { fitted }
-import ./geometry { Point, Spot, angle_of, distance, kept_inside, point, resampled, toward }
+import ./geometry {
+  Point, Spot, angle_of, distance, kept_inside, point, pressed_inside, resampled, toward,
+}
 import ./track { Track, Turn, fewest_teeth, full_circle, most_teeth, pitch, radians, sharpest_turn }
 
 // Anything shorter than this is a tap, which has no direction.
@@ -17,7 +19,7 @@ pub fn eased(stroke: [Point]) -> Track? {
   claim (result is not none) == any at in stroke { distance(at, stroke[0]) >= 12.0 }
 
   direction = try setting_off(stroke)
-  var line = stroke.map(at => kept_inside(at, margin))
+  var line = pressed_inside(stroke, margin)
 
   // Pushing a stroke in from the edge can squash it, and then it goes the way that it set off.
   if setting_off(line) is none { line = [line[0], line[0] + direction * shortest_stroke] }

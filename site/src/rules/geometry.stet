@@ -32,6 +32,19 @@ pub fn kept_inside(at: Point, margin: F64) -> Point {
   point(at.x.clamp(margin, card_width - margin), at.y.clamp(margin, card_height - margin))
 }
 
+// A line that runs along the margin wherever it would go past it, and is otherwise where it was.
+pub fn pressed_inside(line: [Point], margin: F64) -> List<Point> {
+  var points: List<Point> = copy line[..min(line.size, 1)]
+  for i in 1..line.size {
+    // Moving just one end of a long step would turn all of it.
+    step = line[i - 1..=i]
+    is_inside = step.all(at => kept_inside(at, margin) == at)
+    if is_inside { points.push(line[i]) } else { points.extend(resampled(step, 1.0)[1..]) }
+  }
+
+  points.map(at => kept_inside(at, margin))
+}
+
 pub fn length_of(line: [Point]) -> F64 {
   var length = 0.0
   for i in 1..line.size { length += distance(line[i - 1], line[i]) }

@@ -1,14 +1,15 @@
 // Keeps only the points of a pen's stroke that give it its shape, so that links stay short.
 import ./card { Spots, most_spots }
-import ./geometry { Point, Spot, distance_to_segment }
+import ./geometry { Point, Spot, distance_to_segment, pressed_inside }
 
 // A stroke that's too intricate to keep exactly is kept more loosely, and never cut off.
 pub fn thinned(stroke: [Point]) -> Spots {
   require not stroke.is_empty()
 
+  on_card = pressed_inside(stroke, 0.0)
   var tolerance = 0.8
   loop {
-    kept = corners(stroke, tolerance)
+    kept = corners(on_card, tolerance)
     if kept.size <= most_spots { return kept.map(Spot.nearest) }
     tolerance *= 2.0
   }
