@@ -1,4 +1,4 @@
-import test_tabs { css, wait }
+import test_tabs { BrowserTab, css, wait }
 import ../gestures { draw, move_to, open_calm, press_at, surface, tap_slider }
 import ../reading {
   attribute_of, marks_on, percent_open, place_of, points_in, sheets_drawn, words_on, zippers_in,
@@ -171,4 +171,19 @@ test "yarn that's drawn off the card keeps its slant as far as the edge" {
   for at in points_in(attribute_of(tab, newest_mark, "d")) {
     if at.x < 945.0 { expect at.y.is_near(580.0 - at.x / 2.0, 1.0) }
   }
+}
+
+// Whether the typed phrase on the top sheet is clear of the binding on both sides.
+fn is_type_on_card(tab: BrowserTab) -> Bool {
+  (card, text) = (tab.bounding_box(surface()), tab.bounding_box(css(".sheet-1 text")))
+  margin = card.width * 30.0 / 960.0
+  card.x + margin < text.x and text.x + text.width < card.x + card.width - margin
+}
+
+test "typed capitals aren't cut off at the sides of the card" {
+  tab = open_calm()
+  for choice in ["Words", "Large"] { tab.click(choice) }
+  tab.type("Your words", "С ДНЁМ РОЖДЕНИЯ, МАМОЧКА")
+  draw(tab, [(480.0, 640.0)])
+  expect is_type_on_card(tab)
 }
