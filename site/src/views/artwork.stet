@@ -1,7 +1,10 @@
 // Draws figures where the cloth has carried them.
+import browser
 import ../art/figure { Figure }
+import ../art/lettering { Setting }
 import ../art/marks { look_of }
 import ../rules/card { Mark }
+import ../rules/geometry { Point }
 import ../rules/seam { Seam }
 import ../rules/warp { Warp, pinned }
 import ./paths { path_along, placed }
@@ -12,16 +15,22 @@ pub view MarkView(mark: Mark, seams: List<Seam>, warp: Warp) {
   <g class="mark" aria-label={if mark.shape is :words(phrase, _) { phrase }}>
     match @look {
       :drawn(figures) => <Artwork figures={figures} seams={seams} warp={warp}/>
-      :typed(phrase, setting) => <text
-        class="typed"
-        transform={placed(warp.moved(pinned(setting.center, seams)), 0.0)}
-        font-size={1.3 * setting.height}
-        fill={mark.thread.color}
-      >
-        {phrase}
-      </text>
+      :typed(phrase, setting) => <Typed key={phrase} phrase={phrase} setting={setting} at={warp.moved(pinned(setting.center, seams))} color={mark.thread.color}/>
     }
   </g>
+}
+
+// A setting's width is only a guess, so type that turns out wider in this browser is made smaller.
+view Typed(phrase: Text, setting: Setting, at: Point, color: Literal) {
+  var width_in_ems = 0.0
+  live full_size = 1.3 * setting.height
+  live size = if @full_size * @width_in_ems > setting.width { setting.width / @width_in_ems } else { @full_size }
+
+  fn measure(text: SVGTextElement) { @width_in_ems = text.get_computed_text_length() / @size }
+
+  <text class="typed" transform={placed(at, 0.0)} font-size={@size} fill={color} on.mount={measure(element)}>
+    {phrase}
+  </text>
 }
 
 pub view FlatMark(mark: Mark) { <MarkView mark={mark} seams={[]} warp={Warp([])}/> }
