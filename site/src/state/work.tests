@@ -1,3 +1,4 @@
+import json
 import test_tabs { wait }
 import ../gestures { draw, open_blank_card, open_calm }
 import ../reading { teeth_of, words_on, zippers_in }
@@ -32,4 +33,10 @@ test "a saved card that can't be read gives way to the sample" {
   tab.store(:local, "card", `{"sheets":[]}`)
   tab.reload()
   expect words_on(tab, 1) == ["SOMETHING", "FOR YOU"]
+}
+
+// A page test can't kill its browser, so this asks where the card is kept.
+test "the card is kept in the area of storage that outlasts a crash" {
+  tab = open_blank_card()
+  expect tab.stored(:unsent, "card") == json.encode(Card.blank())
 }
