@@ -6,7 +6,10 @@ import ../rules/card { Card }
 import ./desk
 import ./visit
 
-live saved = storage.slot("card", sample_card(), on.outside_change: take_up_saved())
+// A browser that's killed can lose a minute of saves, unless they're in the area `:unsent`. Earlier
+// builds didn't use that, so a card of theirs stands in until there's one here.
+live earlier = storage.slot("card", sample_card())
+live saved = storage.slot("card", @earlier.value, area: :unsent, on.outside_change: take_up_saved())
 
 pub var card: Card = @saved.value
 var steps = history.History<Card>.new(max_steps: 200)
@@ -34,7 +37,8 @@ fn save() {
   desk.lay_out(@card)
 }
 
-// Another tab has changed the card. The old steps go, or Undo would erase that tab's work.
+// Another tab has changed the card, or what a crash took has come back. The old steps go, or Undo
+// would erase that work.
 fn take_up_saved() {
   @steps.clear()
   @card = @saved.value

@@ -30,7 +30,7 @@ test "a change in another tab shows here, and can't be erased by Undo" {
 
 test "a saved card that can't be read gives way to the sample" {
   tab = open_blank_card()
-  tab.store(:local, "card", `{"sheets":[]}`)
+  tab.store(:unsent, "card", `{"sheets":[]}`)
   tab.reload()
   expect words_on(tab, 1) == ["SOMETHING", "FOR YOU"]
 }
@@ -39,4 +39,13 @@ test "a saved card that can't be read gives way to the sample" {
 test "the card is kept in the area of storage that outlasts a crash" {
   tab = open_blank_card()
   expect tab.stored(:unsent, "card") == json.encode(Card.blank())
+}
+
+test "a card that an earlier build saved is carried on with" {
+  tab = open_calm()
+  tab.store(:local, "card", json.encode(Card.blank()))
+  tab.reload()
+  draw(tab, [(200.0, 360.0), (760.0, 360.0)])
+  tab.reload()
+  expect zippers_in(tab, 1) == 1 and words_on(tab, 1).is_empty()
 }
