@@ -10,10 +10,13 @@ import ./state/desk
 import ./state/hand
 import ./state/making
 import ./state/sheets
+import ./state/speaker { BrowserSpeaker, Speaker }
 import ./state/visit
 import ./state/work
 import ./views/gift { BrokenLink, Gift }
 import ./views/workshop { Workshop }
+
+with Speaker = BrowserSpeaker {}
 
 const config = site.Config { base: "./" }
 

@@ -1,0 +1,26 @@
+import test_tabs { wait }
+import ../gestures { open_calm, surface }
+import ../reading { teeth_of }
+
+// This stays asleep the first time that it's woken, as a phone's does under the first finger.
+type PhoneSpeaker { wakings: Int = 0 }
+
+PhoneSpeaker is Speaker {
+  fn wake(edit self) { @wakings += 1 }
+  fn is_awake(self) -> Bool { @wakings > 1 }
+  fn click(self, _delay: F64, _pitch: F64) {}
+}
+
+with test_tabs, Speaker = PhoneSpeaker {}
+
+test "the first touch saves up no clicks to play all at once, and the next pull is heard" {
+  tab = open_calm()
+  teeth = teeth_of(tab, 1)
+  tab.finger_down(surface(), teeth[0].x, teeth[0].y)
+  tab.finger_move(surface(), teeth[60].x, teeth[60].y)
+  expect Speaker.click.calls.is_empty()
+  tab.finger_up()
+  tab.press_in("Zipper 1 in sheet 1", "right")
+  wait(1s)
+  expect Speaker.click.calls.size == 4
+}
