@@ -15,7 +15,13 @@ pub view MarkView(mark: Mark, seams: List<Seam>, warp: Warp) {
   <g class="mark" aria-label={if mark.shape is :words(phrase, _) { phrase }}>
     match @look {
       :drawn(figures) => <Artwork figures={figures} seams={seams} warp={warp}/>
-      :typed(phrase, setting) => <Typed key={phrase} phrase={phrase} setting={setting} at={warp.moved(pinned(setting.center, seams))} color={mark.thread.color}/>
+      :typed(phrase, setting) => <Typed
+        key={phrase}
+        phrase={phrase}
+        setting={setting}
+        at={warp.moved(pinned(setting.center, seams))}
+        color={mark.thread.color}
+      />
     }
   </g>
 }
@@ -24,11 +30,21 @@ pub view MarkView(mark: Mark, seams: List<Seam>, warp: Warp) {
 view Typed(phrase: Text, setting: Setting, at: Point, color: Literal) {
   var width_in_ems = 0.0
   live full_size = 1.3 * setting.height
-  live size = if @full_size * @width_in_ems > setting.width { setting.width / @width_in_ems } else { @full_size }
+  live size = if @full_size * @width_in_ems > setting.width {
+    setting.width / @width_in_ems
+  } else {
+    @full_size
+  }
 
   fn measure(text: SVGTextElement) { @width_in_ems = text.get_computed_text_length() / @size }
 
-  <text class="typed" transform={placed(at, 0.0)} font-size={@size} fill={color} on.mount={measure(element)}>
+  <text
+    class="typed"
+    transform={placed(at, 0.0)}
+    font-size={@size}
+    fill={color}
+    on.mount={measure(element)}
+  >
     {phrase}
   </text>
 }
