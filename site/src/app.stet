@@ -10,6 +10,7 @@ import ./state/desk
 import ./state/hand
 import ./state/making
 import ./state/sheets
+import ./state/sound
 import ./state/speaker { BrowserSpeaker, Speaker }
 import ./state/visit
 import ./state/work
@@ -29,6 +30,9 @@ claim never uses Pile.put_back except [gift.zip_up, sheets.start_over, visit.fol
 claim never uses Pile.hand_to except [visit.follow_address]
 claim never uses Pile.refit except [work.save, work.take_up_saved, visit.follow_address]
 claim never uses Pile.new except [desk.first_pile, Outlook.new]
+
+// Every sound goes through `rasp`, so its claim covers the page.
+claim never uses Speaker.click except [sound.rasp]
 
 type Shortcut = undo | redo | let_go
 

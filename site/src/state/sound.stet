@@ -18,6 +18,9 @@ pub fn wake() {
 
 // Opening sounds a little higher than shutting, for which `teeth` is negative.
 pub fn rasp(teeth: Int) {
+  // A speaker that's asleep saves up its clicks, and plays them all at once when it wakes.
+  claim before Speaker.click(_, _) { last Speaker.is_awake() returned true }
+
   if not @is_on { return }
   clicks = min(teeth.abs(), most_clicks)
   pitch = (if teeth > 0 { 1900.0 } else { 1500.0 }) + 120.0 * F64(clicks)
