@@ -60,7 +60,9 @@ pub fn let_go() {
   claim never uses Zipper.slide_to except [Pile.pull]
   claim never uses Pile.refit except [work.take_up_saved]
 
-  if @grip is some(grip) and grip.is_tap { toggle(grip.slider) }
+  held = @grip else return
+  sound.wake()
+  if held.is_tap { toggle(held.slider) }
   drop()
 }
 

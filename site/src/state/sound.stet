@@ -11,7 +11,8 @@ pub live is_on: Bool = @setting.value
 
 pub fn toggle() { @setting.set(not @is_on) }
 
-// A browser allows sound only after a press, so this is called when a slider is taken hold of.
+// A browser allows sound only after a press, or once a finger has lifted. So this is called when a
+// slider is taken hold of, and when it's let go.
 pub fn wake() {
   if @is_on { Speaker.wake() }
 }
@@ -21,7 +22,7 @@ pub fn rasp(teeth: Int) {
   // A speaker that's asleep saves up its clicks, and plays them all at once when it wakes.
   claim before Speaker.click(_, _) { last Speaker.is_awake() returned true }
 
-  if not @is_on { return }
+  if not @is_on or not Speaker.is_awake() { return }
   clicks = min(teeth.abs(), most_clicks)
   pitch = (if teeth > 0 { 1900.0 } else { 1500.0 }) + 120.0 * F64(clicks)
   for i in 0..clicks {

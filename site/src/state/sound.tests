@@ -1,5 +1,5 @@
 import test_tabs { wait }
-import ../gestures { open_calm, surface }
+import ../gestures { open_calm, surface, tap_slider }
 import ../reading { teeth_of }
 
 // This stays asleep the first time that it's woken, as a phone's does under the first finger.
@@ -23,4 +23,11 @@ test "the first touch saves up no clicks to play all at once, and the next pull 
   tab.press_in("Zipper 1 in sheet 1", "right")
   wait(1s)
   expect Speaker.click.calls.size == 4
+}
+
+test "a first tap is heard as its slider runs, unless the sound is off" {
+  (tab, wants_sound) = (open_calm(), each(true, false))
+  if not wants_sound { tab.click("Turn sound off") }
+  tap_slider(tab, 1)
+  expect Speaker.click.calls.size == if wants_sound { 4 } else { 0 }
 }

@@ -14,11 +14,19 @@ pub port Speaker {
 
 var audio: AudioContext? = none
 
+// This waits until the browser allows sound. If it never does, the card is just silent.
+action resume(context: AudioContext) {
+  restart if running
+
+  await context.resume() catch _ { return }
+}
+
 pub data BrowserSpeaker {}
 
 pub BrowserSpeaker is Speaker {
   fn wake(self) {
     if speaker.audio is none and window.supports("AudioContext") { speaker.audio = AudioContext() }
+    if speaker.audio is some(context) and context.state != :running { resume(context) }
   }
 
   fn is_awake(self) -> Bool { speaker.audio?.state == :running }
