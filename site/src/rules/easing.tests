@@ -64,6 +64,10 @@ test "whatever is drawn, the teeth are evenly spaced and no bend has a radius un
 
 test "a stroke that leaves the card gives the same zipper, however fast it's drawn" (x: u8, y: u8) {
   fast = through([(480.0, 360.0), (1000.0 + F64(x), 4.0 * F64(y) - 300.0)])
-  slow = resampled(fast, 3.0)
-  expect furthest_from(spine_of(slow), spine_of(fast)) < 4.0
+  (spine, slow) = (spine_of(fast), spine_of(resampled(fast, 3.0)))
+  expect furthest_from(fast, spine[..35]) < 1.0
+
+  // The last tooth can fall either way, and so can the rounding of the bend at the edge.
+  expect (spine.size - slow.size).abs() <= 1
+  for i in 0..min(spine.size, slow.size) { expect distance(spine[i], slow[i]) < pitch + 1.0 }
 }
