@@ -6,7 +6,8 @@ import ./geometry { Spot }
 import ./supplies { Cloth, Gauge, Patch, Thread }
 import ./track { Track }
 
-// These limits keep a card quick to draw, whoever made its link.
+// These limits bound the work of drawing a card, whoever made its link. One that's at them all can
+// still be very slow.
 pub const most_sheets = 6
 pub const most_zippers = 8
 pub const most_marks = 300
