@@ -1,4 +1,5 @@
 // An embroidered alphabet. Its letters are lines, so a zipper can bend them and cut through them.
+import unicode
 import ../rules/geometry { Point, card_width, point }
 import ./outline { outline }
 
@@ -36,13 +37,59 @@ pub fn lettered(phrase: Str, setting: Setting) -> List<List<Point>>? {
 // A phrase's lines and its width.
 fn embroidered(phrase: Str) -> (List<List<Point>>, F64)? {
   var lines = List<List<Point>>(), left = 0.0
-  for character in phrase.upper_ascii().chars {
-    letter = outline(try glyph(character))
+  for character in unicode.graphemes(phrase) {
+    letter = try letter_for(character)
     for line in letter { lines.push(line.map(at => at + point(left, 0.0))) }
-    left += (letter.flat_map(line => line.map(at => at.x)).max() else space_width) + letter_gap
+    left += width_of(letter) + letter_gap
   }
 
   (lines, max(left - letter_gap, 0.0))
+}
+
+fn width_of(letter: [List<Point>]) -> F64 {
+  letter.flat_map(line => line.map(at => at.x)).max() else space_width
+}
+
+fn letter_for(character: Str) -> List<List<Point>>? {
+  match (spellings.get(character) else character.upper_ascii()).chars.list()[..] {
+    [plain] => outline(try glyph(plain))
+    [plain, mark] if spellings.has(character) => {
+      letter = outline(try glyph(plain))
+      middle = point(width_of(letter) / 2.0, 0.0)
+      letter + outline(try accent(mark)).map(line => line.map(at => at + middle))
+    }
+    else => none
+  }
+}
+
+// Each way to type an accented letter, with the capital and the accent that it's made of.
+const spellings: Map<Text, Text> = spellings_of("ÀÁÂÃÄÅÇÈÉÊËÌÍÎÏÑÒÓÔÕÖØÙÚÛÜÝ")
+
+fn spellings_of(capitals: Str) -> Map<Text, Text> {
+  var found = Map<Text, Text>()
+  for capital in unicode.graphemes(capitals) {
+    // Unicode doesn't take Ø apart.
+    parts = unicode.nfd(capital.replace("Ø", "O\u{338}"))
+    for letter in [Text(capital), unicode.lower(capital)] {
+      found[letter] = parts
+      found[unicode.nfd(letter)] = parts
+    }
+  }
+
+  found
+}
+
+// These are drawn from the middle of a letter's top. None is wider than a letter that it goes on.
+table accent(mark: Char) -> Str? {
+  '\u{300}' => "M -1.2 -3.4 L 0.7 -2.2"
+  '\u{301}' => "M 1.2 -3.4 L -0.7 -2.2"
+  '\u{302}' => "M -1.7 -2.2 L 0 -3.5 1.7 -2.2"
+  '\u{303}' => "M -2.4 -2.3 C -1 -5.2 1 -0.6 2.4 -3.4"
+  '\u{308}' => "M -1.4 -2.6 L -1.4 -2.4 M 1.4 -2.6 L 1.4 -2.4"
+  '\u{30a}' => "M 0 -0.7 C -2.1 -0.7 -2.1 -3.8 0 -3.8 C 2.1 -3.8 2.1 -0.7 0 -0.7"
+  '\u{327}' => "M 0.6 10 L 0.4 11.2 C 2.6 11.4 2 13.6 -0.6 13"
+  '\u{338}' => "M 3.6 -0.4 L -3.6 10.4"
+  else => none
 }
 
 // A guess, for a phrase that the browser sets in its own type. Emoji and Asian scripts are wider.

@@ -1,3 +1,4 @@
+import unicode
 import ../rules/card { Shape }
 import ../rules/supplies { Gauge, Patch }
 
@@ -39,4 +40,36 @@ test "any mark can be drawn" (mark: Mark) {
   if look_of(mark) is :drawn(figures) {
     expect figures.all(figure => figure.lines.all(line => line.all(at => at.is_finite())))
   }
+}
+
+fn look_of_words(phrase: Text) -> Look {
+  look_of(Mark { shape: :words(phrase, middle), thread: :ink, gauge: :medium })
+}
+
+test "each accented letter has a look of its own, in either case, however it's typed" {
+  var looks = List<Look>()
+  for capital in unicode.graphemes("ACEINOUYÀÁÂÃÄÅÇÈÉÊËÌÍÎÏÑÒÓÔÕÖØÙÚÛÜÝ") {
+    look = look_of_words(capital)
+    expect look is :drawn(_) and not looks.has(look)
+    for other in [
+      unicode.lower(capital),
+      unicode.nfd(capital),
+      unicode.nfd(unicode.lower(capital)),
+    ] {
+      expect look_of_words(other) == look
+    }
+
+    looks.push(look)
+  }
+}
+
+test "an accent leaves its letter where it was" {
+  // E is 25.5 wide. Its dots are 11.4 above it.
+  expect bounds(:words("E", middle), :medium) == [467.0, 338.0, 493.0, 382.0]
+  expect bounds(:words("ë", middle), :medium) == [467.0, 327.0, 493.0, 382.0]
+}
+
+test "other letters are still typed, even if their capitals or their parts are in the alphabet" {
+  expect look_of_words(each("ß", "ı", "ÿ", "Ẽ", "æ", "÷", "N\u{301}", "e\u{301}\u{301}"))
+    is :typed(_, _)
 }

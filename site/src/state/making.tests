@@ -194,7 +194,7 @@ test "a typed phrase of any letters and length stays on the card, and is still b
   for choice in ["Words", "Large"] { tab.click(choice) }
   for letter in ["W", "m", "i", "Ж", "ш", "快", "🎂"] {
     for (count, x) in [(3, 940.0), (19, 20.0)] {
-      tab.type("Your words", "é" + letter.repeat(count))
+      tab.type("Your words", "ě" + letter.repeat(count))
       draw(tab, [(x, 640.0)])
       expect is_type_on_card(tab)
       expect (attribute_of(tab, ".sheet-1 text", "font-size").to_float() else 0.0) > 30.0
