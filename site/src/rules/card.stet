@@ -1,6 +1,7 @@
 // A card as its maker made it. Where its sliders have been pulled to is in pile.stet.
 import bytes { Bytes }
 import json { Json }
+import unicode
 import ./clearance { are_apart, fitted, lies_clear }
 import ./geometry { Spot }
 import ./supplies { Cloth, Gauge, Patch, Thread }
@@ -13,6 +14,7 @@ pub const most_zippers = 8
 pub const most_marks = 300
 pub const most_spots = 500
 pub const most_letters = 40
+pub const most_characters = 300
 
 pub type Spots = List<Spot> where 1 <= it.size <= most_spots
 pub type Phrase = Text where 1 <= it.size <= 4 * most_letters
@@ -36,8 +38,15 @@ pub type Sheet {
 
 pub Sheet is Json, Bytes
 
-// The sheets are in order from the top.
-pub data Card { sheets: List<Sheet> } where 1 <= sheets.size <= most_sheets and ids_differ(sheets)
+// A character is what a reader would call one, such as a flag, or a letter with its accent.
+pub type Wording = Text where unicode.grapheme_count(it) <= most_characters
+
+// The text is just as it was typed. Where it goes is worked out from the rest of the card.
+pub data Message { text: Wording, thread: Thread } where not unicode.trim(text).is_empty()
+
+// The sheets are in order from the top, and the message is on whichever is last.
+pub data Card { sheets: List<Sheet>, message: Message? = none }
+  where 1 <= sheets.size <= most_sheets and ids_differ(sheets)
 pub Card is Json, Bytes
 
 // One of a sheet's zippers or marks, by its position.
@@ -102,6 +111,15 @@ pub fn Card.draw(edit self, sheet: Int, take mark: Mark) {
 
   if @sheets[sheet].marks.size == most_marks { fail Refusal.too_many_marks }
   @sheets[sheet].marks.push(mark)
+}
+
+// Blank text leaves the card with no message.
+pub fn Card.write(edit self, text: Wording, thread: Thread) {
+  claim identical(@sheets, old @sheets)
+  claim (@message is none) == unicode.trim(text).is_empty()
+  claim if @message is some(message) { message.text == text and message.thread == thread }
+
+  @message = if unicode.trim(text).is_empty() { none } else { Message { text, thread } }
 }
 
 pub fn Card.unpick(edit self, sheet: Int, piece: Piece) {

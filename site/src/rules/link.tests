@@ -1,13 +1,14 @@
 import bytes { Bytes }
 import ../art/sample { sample_card }
-import ./card { Mark, Zip }
+import ./card { Mark, Wording, Zip }
 import ./geometry { Across, Down, Spot }
-import ./supplies { Cloth }
+import ./supplies { Cloth, Thread }
 import ./track { Heading, Track, Turn }
 
 // These are written as a card is, but keep none of its rules.
 data LooseSheet { id: u8, cloth: Cloth, marks: List<Mark>, zips: List<Zip> }
-data LooseCard { sheets: List<LooseSheet> }
+data LooseMessage { text: Text, thread: Thread }
+data LooseCard { sheets: List<LooseSheet>, message: LooseMessage? = none }
 LooseCard is Bytes
 
 // The bytes of a card that has these tracks in the second of its two sheets.
@@ -92,5 +93,20 @@ test "a link can't smuggle in a zipper that leaves the card by any edge" {
     )
 
     expect opens(forged([leaving])) == is_allowed
+  }
+}
+
+test "a message comes through a link just as it was typed" {
+  text: Wording = each("  Zoe\u{308},\n\n\tmy <b>love</b> ", "👨‍👩‍👧‍👦".repeat(300))
+  var card = Card.blank()
+  card.write(text, :teal)
+  expect card_in(code_of(card))?.message?.text == text
+}
+
+test "a link can't smuggle in a message that's blank or too long" {
+  sheet = LooseSheet { id: 0, cloth: :linen, marks: [], zips: [] }
+  for (text, is_allowed) in [("é".repeat(300), true), ("é".repeat(301), false), (" \n", false)] {
+    card = LooseCard { sheets: [sheet], message: LooseMessage { text, thread: :ink } }
+    expect opens(bytes.encode(card)) == is_allowed
   }
 }

@@ -24,7 +24,7 @@ pub fn remove_chosen() {
 pub fn reorder(move: Move<u8>) {
   var sheets = work.card.sheets
   move.apply(edit sheets, sheet => sheet.id)
-  work.change_to(Card { sheets })
+  work.change_to(Card { ..work.card, sheets })
 }
 
 pub fn pick_cloth(cloth: Cloth) {
