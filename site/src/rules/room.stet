@@ -9,8 +9,10 @@ import ./zipper { Zipper }
 // Letters keep this far from everything, which leaves room for their shadows.
 const gap = 4.0
 
+// And this far from the edges of the card, which clears its border.
+pub const margin = 24
+
 // How far each of these reaches, as it's drawn. A slider's covers the end of a tape too.
-const border_reach = 20.0
 const tooth_reach = 6.0
 const tape_reach = tape_width + 2.0
 const slider_reach = 30.0
@@ -38,7 +40,7 @@ pub fn Room.new(opened: Pile, obstacles: [List<Point>]) -> Room {
   }
 
   window = widest_in(chart.spans())
-  chart.cross_along(edge, border_reach + gap)
+  chart.cross_along(edge, F64(margin))
   for sheet, layer in opened.layers {
     for zipper in layer.zippers {
       cross_zipper(edit chart, zipper, if sheet == bottom { tape_reach } else { tooth_reach })
