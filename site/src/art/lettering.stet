@@ -4,9 +4,9 @@ import ../rules/geometry { Point, card_width, point }
 import ./outline { outline }
 
 // These are in the alphabet's own units.
-const letter_height = 10.0
-const letter_gap = 3.2
-const space_width = 3.0
+pub const letter_height = 10.0
+pub const letter_gap = 3.2
+pub const space_width = 3.0
 
 const side_margin = 40.0
 
@@ -46,11 +46,11 @@ fn embroidered(phrase: Str) -> (List<List<Point>>, F64)? {
   (lines, max(left - letter_gap, 0.0))
 }
 
-fn width_of(letter: [List<Point>]) -> F64 {
+pub fn width_of(letter: [List<Point>]) -> F64 {
   letter.flat_map(line => line.map(at => at.x)).max() else space_width
 }
 
-fn letter_for(character: Str) -> List<List<Point>>? {
+pub fn letter_for(character: Str) -> List<List<Point>>? {
   match (spellings.get(character) else character.upper_ascii()).chars.list()[..] {
     [plain] => outline(try glyph(plain))
     [plain, mark] if spellings.has(character) => {

@@ -13,12 +13,14 @@ pub fn look_of(mark: Mark) -> Look {
   match mark.shape {
     :line(spots) => :drawn(yarn([smoothed(spots.map(Spot.point))], mark.thread, mark.gauge.line))
     :patch(patch, spot) => :drawn(patch_figures(patch, mark.thread, spot.point(), mark.gauge.patch))
-    :words(phrase, spot) => {
-      setting = setting_of(phrase, spot.point(), mark.gauge.letter)
-      lines = lettered(phrase, setting) else return :typed(phrase, setting)
-      :drawn(yarn(lines.map(line => supple(line, 7.0)), mark.thread, 0.17 * setting.height))
-    }
+    :words(phrase, spot) =>
+      look_of_phrase(phrase, setting_of(phrase, spot.point(), mark.gauge.letter), mark.thread)
   }
+}
+
+pub fn look_of_phrase(phrase: Str, setting: Setting, thread: Thread) -> Look {
+  lines = lettered(phrase, setting) else return :typed(phrase, setting)
+  :drawn(yarn(lines.map(line => supple(line, 7.0)), thread, 0.17 * setting.height))
 }
 
 // Rounds off the corners between the points of a stroke, and spaces them so that it can bend.
