@@ -32,7 +32,7 @@ test "sound stays off once it's turned off" {
 test "both screens fit a phone" {
   tab = open_calm()
   tab.resize(360, 740)
-  for step in ["Patch", "Words", "Preview"] {
+  for step in ["Patch", "Words", "Message", "Preview"] {
     tab.click(step)
     expect not tab.overflows_horizontally(css("html"))
     expect tab.bounding_box(css(".cloth-card")).width > 330.0

@@ -47,3 +47,19 @@ pub fn tap_slider(tab: BrowserTab, sheet: Int) {
   drag(tab, [slider_of(tab, sheet)])
   wait(3s)
 }
+
+pub const greeting = "Happy 60th birthday, with all our love from Zoë and Tom"
+
+// Pasting is much quicker than typing a key at a time.
+pub fn write(tab: BrowserTab, text: Str) {
+  tab.click("Message")
+  tab.paste("Your message", text)
+}
+
+// A blank card with a long zipper across its middle, and this message.
+pub fn open_written(text: Str) -> BrowserTab {
+  tab = open_blank_card()
+  draw(tab, [(100.0, 360.0), (860.0, 360.0)])
+  write(tab, text)
+  tab
+}

@@ -58,3 +58,19 @@ pub fn words_on(tab: BrowserTab, sheet: Int) -> List<Text> {
 
   phrases
 }
+
+pub fn message_lines(tab: BrowserTab, sheet: Int) -> List<Text> {
+  List.filled_by(tab.count(css(".sheet-{sheet} .line")), i => {
+    attribute_of(tab, ".sheet-{sheet} .line:nth-child({i + 1})", "data-text")
+  })
+}
+
+// The points of the first embroidery on each line of the message. Its first path is a shadow.
+pub fn message_stitches(tab: BrowserTab) -> List<Point> {
+  var points = List<Point>()
+  for line in 1..=tab.count(css(".sheet .line")) {
+    points += points_in(attribute_of(tab, ".sheet .line:nth-child({line}) path:nth-of-type(2)", "d"))
+  }
+
+  points
+}

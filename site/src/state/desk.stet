@@ -1,5 +1,7 @@
 // The card that's on the desk, and how far each of its zippers is open.
 import ../art/message { message_of }
+import ../art/obstacles { room_among }
+import ../art/writing { Writing, written }
 import ../rules/card { Card }
 import ../rules/outlook { Outlook }
 import ../rules/pile { Holder, Pile, Slider }
@@ -20,6 +22,13 @@ fn first_pile() -> Pile { Pile(@card.tracks()) }
 
 live tracks = @card.tracks()
 pub live outlook = Outlook(@tracks)
+
+// These are separate so that typing doesn't work out the room again, nor a new color the lines.
+live wording = @card.message?.text
+live bottom_marks = @card.sheets[@card.sheets.size - 1].marks
+live room = room_among(@bottom_marks, @outlook.opened)
+pub live writing: Writing? = @wording.map(text => written(text, @room))
+
 pub live message = message_of(@card)
 pub live message_sight = @outlook.sight_of(@message)
 

@@ -6,6 +6,7 @@ pub table Tool | label: Str | hint: Str {
   yarn         | "Yarn"     | "Draw on any cloth that you can see, even inside an open zipper."
   patch        | "Patch"    | "Press on the cloth to sew on a patch."
   words        | "Words"    | "Type a few words, then press on the cloth to embroider them."
+  message      | "Message"  | "Type your message, and it's fitted to where your friend will see it."
   unpick       | "Unpick"   | "Press on a zipper or a drawing to take it out."
 }
 

@@ -48,7 +48,7 @@ fn mark_of(drawn: Stroke) -> Mark? {
     :yarn => :line(thinned(drawn.points))
     :patch => :patch(kit.patch, Spot.nearest(drawn.end()))
     :words => :words(try Phrase.of(kit.phrase.trim()), Spot.nearest(drawn.end()))
-    :zipper | :unpick => return none
+    :zipper | :message | :unpick => return none
   }
 
   Mark { shape, thread: kit.thread, gauge: kit.gauge }
@@ -85,6 +85,7 @@ pub fn finish() {
     match kit.tool {
       :zipper => sew(drawn)
       :yarn | :patch | :words => decorate(drawn)
+      :message => notices.say("Type in the box, and the message finds its own place.")
       :unpick => unpick(drawn.end())
     }
   } catch refusal {

@@ -3,10 +3,17 @@ import extra/sortable { Move }
 import ../rules/card { Card }
 import ../rules/supplies { Cloth }
 import ./desk
+import ./kit
 import ./work
 
 // The sheets above this one have been lifted off.
 pub live chosen = desk.card.sheets[desk.pile.lifted]
+
+// The Message tool shows the bottom sheet, so choosing another puts it down.
+pub fn choose(position: Int) {
+  if kit.tool == :message and position < desk.card.sheets.size - 1 { kit.pick_tool(:zipper) }
+  desk.lift(position)
+}
 
 pub fn add() {
   var card = work.card

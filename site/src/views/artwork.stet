@@ -2,7 +2,7 @@
 import browser
 import ../art/figure { Figure }
 import ../art/lettering { Setting }
-import ../art/marks { look_of }
+import ../art/marks { Look, look_of }
 import ../rules/card { Mark }
 import ../rules/geometry { Point }
 import ../rules/seam { Seam }
@@ -13,17 +13,21 @@ pub view MarkView(mark: Mark, seams: List<Seam>, warp: Warp) {
   live look = look_of(mark)
 
   <g class="mark" aria-label={if mark.shape is :words(phrase, _) { phrase }}>
-    match @look {
-      :drawn(figures) => <Artwork figures={figures} seams={seams} warp={warp}/>
-      :typed(phrase, setting) => <Typed
-        key={phrase}
-        phrase={phrase}
-        setting={setting}
-        at={warp.moved(pinned(setting.center, seams))}
-        color={mark.thread.color}
-      />
-    }
+    <LookView look={@look} color={mark.thread.color} seams={seams} warp={warp}/>
   </g>
+}
+
+pub view LookView(look: Look, color: Literal, seams: List<Seam>, warp: Warp) {
+  match look {
+    :drawn(figures) => <Artwork figures={figures} seams={seams} warp={warp}/>
+    :typed(phrase, setting) => <Typed
+      key={phrase}
+      phrase={phrase}
+      setting={setting}
+      at={warp.moved(pinned(setting.center, seams))}
+      color={color}
+    />
+  }
 }
 
 // A setting's width is only a guess, so type that turns out wider in this browser is made smaller.

@@ -9,6 +9,7 @@ import ../rules/warp { Warp }
 import ../state/desk
 import ../state/sheets
 import ./artwork { Artwork, FlatMark }
+import ./message_view { MessageView }
 import ./paths { path_along }
 
 pub view SheetList() {
@@ -57,9 +58,9 @@ view Row(sheet: Sheet) {
     class.lifted={@position < @lifted}
     aria-label="Sheet {@position + 1}"
     aria-pressed={@position == @lifted}
-    on.click={desk.lift(@position)}
+    on.click={sheets.choose(@position)}
   >
-    <Thumbnail sheet={sheet}/>
+    <Thumbnail sheet={sheet} is_bottom={@position == desk.card.sheets.size - 1}/>
     <span>
       <b>"Sheet {@position + 1}"</b>
       <Caption sheet={sheet} position={@position}/>
@@ -85,10 +86,11 @@ view Caption(sheet: Sheet, position: Int) {
   }
 }
 
-view Thumbnail(sheet: Sheet) {
+view Thumbnail(sheet: Sheet, is_bottom: Bool) {
   <svg class="thumbnail" viewBox="0 0 {card_width} {card_height}" aria-hidden="true">
     <Swatch cloth={sheet.cloth}/>
     for i, mark in sheet.marks key i { <FlatMark mark={mark}/> }
+    if is_bottom { <MessageView/> }
     for i, zip in sheet.zips key i {
       path = path_along(zip.track.spine())
       <path d={path} fill="none" stroke={zip.tape.color} stroke-width="48"/>

@@ -4,7 +4,9 @@ import ../rules/card { Mark, most_letters }
 import ../rules/geometry { Spot }
 import ../rules/supplies { Gauge, Patch, Thread }
 import ../state/kit { Tool }
+import ../state/typing
 import ./artwork { FlatMark }
+import ./message_box { MessageBox }
 
 pub view Toolbox() {
   <section class="panel toolbox" aria-label="Tools">
@@ -18,6 +20,7 @@ pub view Toolbox() {
     </div>
     if kit.tool == :patch { <Patches/> }
     if kit.tool == :words { <PhraseField/> }
+    if kit.tool == :message { <MessageBox/> }
     if kit.tool != :unpick { <Threads/> }
     if kit.tool is :yarn | :patch | :words { <Gauges/> }
   </section>
@@ -29,11 +32,19 @@ view ToolIcon(tool: Tool) {
     :yarn => <Icon name={icons.pencil}/>
     :patch => <Icon name={icons.heart}/>
     :words => <Icon name={icons.type}/>
+    :message => <Icon name={icons.mail}/>
     :unpick => <Icon name={icons.scissors}/>
   }
 }
 
 view Threads() {
+  live chosen = if kit.tool == :message { typing.thread } else { kit.thread }
+
+  fn pick(thread: Thread) {
+    kit.pick_thread(thread)
+    if kit.tool == :message { typing.dye(thread) }
+  }
+
   <fieldset>
     <legend>
       if kit.tool == :zipper { "Tape" } else { "Color" }
@@ -44,9 +55,9 @@ view Threads() {
           class="swatch"
           aria-label={thread.label}
           data-tip={thread.label}
-          aria-pressed={kit.thread == thread}
+          aria-pressed={@chosen == thread}
           style.background-color={thread.color}
-          on.click={kit.pick_thread(thread)}
+          on.click={pick(thread)}
         ></button>
       }
     </div>
