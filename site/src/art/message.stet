@@ -1,4 +1,4 @@
-// Where a card's message is, so that the page can tell whether it shows.
+// What stands for the message of a card that has none, so that the page can tell whether it shows.
 import ../rules/card { Card, Mark }
 import ../rules/geometry { Point, Spot, divided, point }
 import ./lettering { setting_of }

@@ -49,8 +49,8 @@ pub data Card { sheets: List<Sheet>, message: Message? = none }
   where 1 <= sheets.size <= most_sheets and ids_differ(sheets)
 pub Card is Json, Bytes
 
-// One of a sheet's zippers or marks, by its position.
-pub type Piece = zip(Int) | mark(Int)
+// One of a sheet's zippers or marks, by its position, or the card's message.
+pub type Piece = zip(Int) | mark(Int) | message
 
 pub type Refusal = no_room | too_many_zippers | too_many_marks
 
@@ -126,6 +126,7 @@ pub fn Card.unpick(edit self, sheet: Int, piece: Piece) {
   match piece {
     :zip(index) => _ = @sheets[sheet].zips.remove(index)
     :mark(index) => _ = @sheets[sheet].marks.remove(index)
+    :message => @message = none
   }
 }
 

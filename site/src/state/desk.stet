@@ -28,8 +28,10 @@ live wording = @card.message?.text
 live bottom_marks = @card.sheets[@card.sheets.size - 1].marks
 live room = room_among(@bottom_marks, @outlook.opened)
 pub live writing: Writing? = @wording.map(text => written(text, @room))
+pub live is_overflowing = @writing is some(writing) and not writing.fits
 
-pub live message = message_of(@card)
+// The points that a friend has to uncover.
+pub live message = if @writing is some(writing) { writing.points() } else { message_of(@card) }
 pub live message_sight = @outlook.sight_of(@message)
 
 // The rules are proved of the pile, and the card is what's drawn, so the two have to match.

@@ -7,7 +7,7 @@ pub table Tool | label: Str | hint: Str {
   patch        | "Patch"    | "Press on the cloth to sew on a patch."
   words        | "Words"    | "Type a few words, then press on the cloth to embroider them."
   message      | "Message"  | "Type your message, and it's fitted to where your friend will see it."
-  unpick       | "Unpick"   | "Press on a zipper or a drawing to take it out."
+  unpick       | "Unpick"   | "Press on a zipper, a drawing or the message to take it out."
 }
 
 pub var tool = Tool.zipper

@@ -137,3 +137,60 @@ test "typing in two tabs at once keeps what both typed, and Undo can't erase the
   first.click("Undo")
   expect first.value(box) == "One two"
 }
+
+test "Unpick takes out the message, but not through the cloth above it" {
+  tab = open_written(greeting)
+  for choice in ["Unpick", "Sheet 1"] { tab.click(choice) }
+  draw(tab, [(480.0, 420.0)])
+  tab.click("Sheet 2")
+  draw(tab, [(480.0, 650.0)])
+  expect message_lines(tab, 2).join(" ") == greeting
+  draw(tab, [(480.0, 420.0)])
+  tab.click("Message")
+  expect message_lines(tab, 2).is_empty() and tab.value(box) == ""
+}
+
+// What the list says of sheet 2, and what Send warns of.
+fn warnings(tab: BrowserTab) -> (Text, List<Text>) {
+  tab.click("Send")
+  alerts = tab.texts(css(".alert"))
+  tab.click("Done")
+  (tab.texts(css(".sheet-row small"))[1], alerts)
+}
+
+test "the maker is warned of a message that doesn't fit, until it has an opening that it does" {
+  tab = open_blank_card()
+  draw(tab, [(400.0, 360.0), (560.0, 360.0)])
+  gestures.write(tab, greeting)
+  expect warnings(tab)
+    == (
+      "Doesn't fit",
+      [
+        "Your message doesn't fit where your friend can see it. Try fewer words, or a longer zipper.",
+      ],
+    )
+  for choice in ["Unpick", "Sheet 1"] { tab.click(choice) }
+  draw(tab, [(520.0, 360.0)])
+  expect warnings(tab)
+    == (
+      "No way in",
+      ["Your friend can't get past sheet 1 yet. It needs a zipper that they can pull."],
+    )
+  tab.click("Zipper")
+  draw(tab, [(100.0, 200.0), (860.0, 200.0)])
+  expect warnings(tab) == ("0 zippers", [])
+  tab.click("Sheet 2")
+  expect message_lines(tab, 2).join(" ") == greeting
+  expect message_stitches(tab).all(at => 90.0 < at.y < 420.0)
+}
+
+test "hidden Words are warned of only while the card has no message" {
+  tab = open_written("Hi")
+  tab.click("Words")
+  tab.type("Your words", "PS")
+  draw(tab, [(480.0, 660.0)])
+  expect warnings(tab) == ("0 zippers", [])
+  tab.click("Message")
+  tab.type(box, "")
+  expect warnings(tab).0 == "Message hidden"
+}

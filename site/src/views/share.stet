@@ -32,6 +32,10 @@ pub view Share(on.close) {
         <p class="alert warning">
           "Your friend can't get past sheet {desk.outlook.last_sheet() + 1} yet. It needs a zipper that they can pull."
         </p>
+      } else if desk.is_overflowing {
+        <p class="alert warning">
+          "Your message doesn't fit where your friend can see it. Try fewer words, or a longer zipper."
+        </p>
       } else if desk.message_sight != :whole {
         hidden = if desk.message_sight == :part { "part of its message" } else { "its message" }
         <p class="alert warning">

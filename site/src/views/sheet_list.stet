@@ -73,6 +73,8 @@ view Caption(sheet: Sheet, position: Int) {
 
   if not desk.outlook.can_be_seen(position) {
     <small class="trouble">"No way in"</small>
+  } else if position == desk.card.sheets.size - 1 and desk.is_overflowing {
+    <small class="trouble">"Doesn't fit"</small>
   } else if stuck > 0 {
     <small class="trouble">"{stuck.with_noun("slider", "sliders")} hidden"</small>
   } else if position == desk.card.sheets.size - 1 and desk.message_sight != :whole {
