@@ -212,6 +212,36 @@ pub fn Outlook.progress(self, pile: Pile, message: [Point]) -> Progress {
   Progress { depth, has_found_message: message.is_empty() or is_enough }
 }
 
+// This is `progress` for a card whose maker wrote a message, which decides by itself when it's found.
+pub fn Outlook.progress_in_reading(self, pile: Pile, message: [Point]) -> Progress {
+  require pile.lifted == 0, pile.layers.size == @areas.size, not @areas.is_empty()
+  spec bottom = @areas.size - 1
+  claim result.depth == @depth_found(pile)
+
+  // One that can be seen whole is found just when it is, however much else is still covered.
+  claim if not message.is_empty() and @sight_of(message) == :whole {
+    result.has_found_message == every at in message { pile.is_uncovered(bottom, at) }
+  }
+
+  // It's never given away through a sheet that's shut.
+  claim if result.has_found_message {
+    every above in 0..bottom { not pile.layers[above].is_shut() }
+  }
+
+  // A friend who pulls every slider gets it, even if it doesn't fit, so long as there's a way in.
+  claim if identical(pile, @opened) and @can_be_seen(bottom) { result.has_found_message }
+
+  depth = @depth_found(pile)
+  shown = count_uncovered(pile, message)
+  has_found_message = match @sight_of(message) {
+    :whole if not message.is_empty() => shown == message.size
+    :part => 100 * shown >= percent_to_read * count_uncovered(@opened, message)
+    else => depth == @areas.size - 1
+  }
+
+  Progress { depth, has_found_message }
+}
+
 // How much of a message shows once every slider has been pulled.
 pub type Sight = whole | part | nothing
 

@@ -10,6 +10,25 @@
 .gift .stage > :global(.cloth-card) { width: min(100cqw, (100cqh - 3.6rem) * 4 / 3) }
 .gift .hint { min-height: 0; font: italic 1.25rem var(--font-heading) }
 
+/* The message lengthens the page, so that the card doesn't move under the hand that finds it. */
+.gift.with-message { height: auto; min-height: 100dvh }
+.gift.with-message .stage { container-type: normal; align-content: start }
+.gift.with-message .stage > :global(.cloth-card) { width: min(100%, (100dvh - 12.5rem) * 4 / 3) }
+
+.transcript {
+  width: fit-content;
+  max-width: min(100%, 44rem);
+  margin: 0.6rem auto 0.8rem;
+  padding: 0.6rem 1.1rem;
+  border-radius: 12px;
+  background: var(--paper);
+  font: 1.15rem/1.4 var(--font-heading);
+  text-align: center;
+  white-space: pre-wrap;
+  overflow-wrap: anywhere;
+  unicode-bidi: plaintext;
+}
+
 .broken { position: absolute; inset: 0; width: min(26rem, 90%); height: fit-content; margin: auto; padding: 1.6rem }
 .broken h1 { color: inherit }
 
@@ -23,4 +42,5 @@
   .gift header { flex-direction: column; align-items: stretch }
   .gift .hint { margin-top: 0.7rem; font-size: 1rem }
   .gift .stage > :global(.cloth-card) { width: min(100cqw, (100cqh - 2.6rem) * 4 / 3) }
+  .gift.with-message .stage > :global(.cloth-card) { width: min(100%, (100dvh - 6.5rem) * 4 / 3) }
 }

@@ -20,14 +20,24 @@ pub view Gift() {
     restart on @teeth_parted, desk.is_moving
 
     await sleep(120ms)
-    @progress = desk.outlook.progress(desk.pile, desk.message)
+    @progress = if desk.card.message is none {
+      desk.outlook.progress(desk.pile, desk.message)
+    } else {
+      desk.outlook.progress_in_reading(desk.pile, desk.message)
+    }
   }
 
-  <div class="gift">
+  // The message goes at once, without waiting to be measured.
+  fn start_again() {
+    zip_up()
+    @progress = Progress {}
+  }
+
+  <div class="gift" class.with-message={desk.card.message is not none}>
     <header>
       <h1>"A card for you"</h1>
       <SoundSwitch/>
-      <button disabled={desk.pile.layers.all(layer => layer.is_shut())} on.click={zip_up()}>
+      <button disabled={desk.pile.layers.all(layer => layer.is_shut())} on.click={start_again()}>
         <Icon name={icons.rotate_ccw}/>"Zip it up"
       </button>
       <a class="button primary" href="#">
@@ -39,11 +49,18 @@ pub view Gift() {
       <p class="hint" role="status">
         if @progress.has_found_message {
           "You found it!"
-          <span class="sr-only">{words_on(desk.card.sheets[@progress.depth])}</span>
+          if desk.card.message is none {
+            <span class="sr-only">{words_on(desk.card.sheets[@progress.depth])}</span>
+          }
         } else {
           {encouragement(@progress.depth, @last, desk.pile.layers[0].is_shut())}
         }
       </p>
+      <div aria-live="polite">
+        if @progress.has_found_message and desk.card.message is some(message) {
+          <p class="transcript" dir="auto">{message.text}</p>
+        }
+      </div>
     </main>
     if @progress.has_found_message { <Confetti/> }
   </div>
