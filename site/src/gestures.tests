@@ -48,6 +48,8 @@ pub fn tap_slider(tab: BrowserTab, sheet: Int) {
   wait(3s)
 }
 
+// The sample's message, and a longer one.
+pub const loved = "You are loved, more than you know."
 pub const greeting = "Happy 60th birthday, with all our love from Zoë and Tom"
 
 // Pasting is much quicker than typing a key at a time.

@@ -69,7 +69,9 @@ pub fn message_lines(tab: BrowserTab, sheet: Int) -> List<Text> {
 pub fn message_stitches(tab: BrowserTab) -> List<Point> {
   var points = List<Point>()
   for line in 1..=tab.count(css(".sheet .line")) {
-    points += points_in(attribute_of(tab, ".sheet .line:nth-child({line}) path:nth-of-type(2)", "d"))
+    points += points_in(
+      attribute_of(tab, ".sheet .line:nth-child({line}) path:nth-of-type(2)", "d")
+    )
   }
 
   points

@@ -89,7 +89,7 @@ table accent(mark: Char) -> Str? {
   '\u{30a}' => "M 0 -0.7 C -2.1 -0.7 -2.1 -3.8 0 -3.8 C 2.1 -3.8 2.1 -0.7 0 -0.7"
   '\u{327}' => "M 0.6 10 L 0.4 11.2 C 2.6 11.4 2 13.6 -0.6 13"
   '\u{338}' => "M 3.6 -0.4 L -3.6 10.4"
-  else => none
+  else      => none
 }
 
 // A guess, for a phrase that the browser sets in its own type. Emoji and Asian scripts are wider.

@@ -1,11 +1,16 @@
 // The card that the page opens with.
-import ../rules/card { Card, Mark, Phrase, Sheet, Zip }
+import ../rules/card { Card, Mark, Message, Phrase, Sheet, Zip }
 import ../rules/easing { eased }
 import ../rules/geometry { Across, Down, Spot }
 import ../rules/supplies { Gauge, Patch, Thread }
 import ./outline { outline }
 
-pub fn sample_card() -> Card { Card { sheets: [jacket(), picnic(), night(), message()] } }
+pub fn sample_card() -> Card {
+  Card {
+    sheets: [jacket(), picnic(), night(), lining()],
+    message: Message { text: "You are loved, more than you know.", thread: :cherry },
+  }
+}
 
 fn jacket() -> Sheet {
   sheet = Sheet(0, :denim, marks: [
@@ -46,12 +51,8 @@ fn night() -> Sheet {
   zipped(sheet, :violet, "M 240 372 Q 480 335 720 375")
 }
 
-fn message() -> Sheet {
-  Sheet(3, :linen, marks: [
-    words("YOU ARE", :teal, :small, 480, 318),
-    words("LOVED", :cherry, :large, 480, 388),
-    patch(:heart, :rose, :small, 480, 462),
-  ])
+fn lining() -> Sheet {
+  Sheet(3, :linen, marks: [patch(:heart, :rose, :small, 480, 478)])
 }
 
 fn zipped(take sheet: Sheet, tape: Thread, path: Str) -> Sheet {

@@ -47,6 +47,7 @@ pub data Message { text: Wording, thread: Thread } where not unicode.trim(text).
 // The sheets are in order from the top, and the message is on whichever is last.
 pub data Card { sheets: List<Sheet>, message: Message? = none }
   where 1 <= sheets.size <= most_sheets and ids_differ(sheets)
+
 pub Card is Json, Bytes
 
 // One of a sheet's zippers or marks, by its position, or the card's message.

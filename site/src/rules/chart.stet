@@ -13,7 +13,9 @@ pub fn Span.width(self) -> Int { @right - @left }
 
 pub type Chart { is_clear: List<Bool> }
 
-pub fn Chart.new() -> Chart { Chart { is_clear: List.filled(row_count * column_count, true) } }
+pub fn Chart.new() -> Chart {
+  Chart { is_clear: List.filled(row_count * column_count, true) }
+}
 
 // What hasn't been crossed out, row by row.
 pub fn Chart.spans(self) -> List<List<Span>> {
@@ -70,6 +72,8 @@ fn Chart.cross_out(edit self, row: Int, from: F64, to: F64) {
   @is_clear[row * column_count + left..row * column_count + right].fill(false)
 }
 
-fn row_at(y: F64) -> Int { (y / F64(row_height)).floor().to_int_clamped(0, row_count - 1) }
+fn row_at(y: F64) -> Int {
+  (y / F64(row_height)).floor().to_int_clamped(0, row_count - 1)
+}
 
 fn middle_of(row: Int) -> F64 { (F64(row) + 0.5) * F64(row_height) }

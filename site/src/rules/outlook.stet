@@ -212,7 +212,8 @@ pub fn Outlook.progress(self, pile: Pile, message: [Point]) -> Progress {
   Progress { depth, has_found_message: message.is_empty() or is_enough }
 }
 
-// This is `progress` for a card whose maker wrote a message, which decides by itself when it's found.
+// This is `progress` for a card whose maker wrote a message, which decides by itself when it's
+// found.
 pub fn Outlook.progress_in_reading(self, pile: Pile, message: [Point]) -> Progress {
   require pile.lifted == 0, pile.layers.size == @areas.size, not @areas.is_empty()
   spec bottom = @areas.size - 1

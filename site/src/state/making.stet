@@ -103,7 +103,8 @@ fn decorate(drawn: Stroke) {
 fn unpick(at: Point) {
   sheet = desk.pile.sheet_at(at)
   writing = if sheet == desk.card.sheets.size - 1 { desk.writing } else { none }
-  piece = piece_at(desk.card.sheets[sheet], desk.pile.layers[sheet].zippers, writing, at) else return
+  piece =
+    piece_at(desk.card.sheets[sheet], desk.pile.layers[sheet].zippers, writing, at) else return
   var card = work.card
   card.unpick(sheet, piece)
   work.change_to(card)

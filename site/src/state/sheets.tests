@@ -1,6 +1,6 @@
 import test_tabs { BrowserTab, css, wait }
-import ../gestures { draw, open_blank_card, open_calm, tap_slider }
-import ../reading { attribute_of, percent_open, points_in, words_on, zippers_in }
+import ../gestures { draw, loved, open_blank_card, open_calm, tap_slider }
+import ../reading { attribute_of, message_lines, percent_open, points_in, words_on, zippers_in }
 import ../rules/geometry { encloses, point }
 
 with test_tabs
@@ -14,7 +14,7 @@ test "choosing a sheet lifts off those above it, which uncovers its slider" {
   expect captions(tab) == ["Lifted off", "Lifted off", "1 zipper", "0 zippers"]
   expect tab.count(css(".sheet-1")) == 0 and words_on(tab, 3) == ["ONE MORE"]
   tap_slider(tab, 3)
-  expect percent_open(tab, 3) == 100 and words_on(tab, 4) == ["YOU ARE", "LOVED"]
+  expect percent_open(tab, 3) == 100 and message_lines(tab, 4).join(" ") == loved
 }
 
 test "a cloth is given to the chosen sheet alone" {
@@ -41,7 +41,7 @@ test "undoing the sheet that's being worked on goes to the one above it" {
   tab = open_calm()
   tab.click("Add a sheet")
   tab.click("Undo")
-  expect words_on(tab, 4) == ["YOU ARE", "LOVED"] and captions(tab).size == 4
+  expect message_lines(tab, 4).join(" ") == loved and captions(tab).size == 4
 }
 
 test "a sheet that's moved down the stack is still the one being worked on" {

@@ -1,11 +1,12 @@
+import codec
 import test_tabs { BrowserTab, css, wait }
 import ../art/sample { sample_card }
-import ../gestures { draw, open_blank_card, open_calm, tap_slider }
+import ../gestures { draw, loved, open_blank_card, open_calm, tap_slider }
 import ../reading { percent_open, sheets_drawn, teeth_of, words_on, zippers_in }
 
 with test_tabs
 
-fn hint(tab: BrowserTab) -> Text { tab.texts(css(".hint")).join("") }
+fn hint(tab: BrowserTab) -> Text { tab.texts(css(".hint, .transcript")).join(" ") }
 
 fn sample_link() -> Text { "/#{link.code_of(sample_card())}" }
 
@@ -40,7 +41,7 @@ test "a friend is told how many sheets are left, and can zip the card up again" 
     "There's something inside. Pull the zipper!",
     "Keep going. 2 more sheets to open.",
     "Keep going. 1 more sheet to open.",
-    "You found it! YOU ARE LOVED",
+    "You found it! {loved}",
   ]
   expect tab.count(css(".confetti")) == 1
   tab.click("Zip it up")
@@ -91,9 +92,12 @@ test "the maker is warned before sending a card whose message can't be reached" 
 
 test "a link that's been cut short or changed says so" {
   whole = sample_link()
+  (seal, some(body)) = whole.cut_last('.') else panic("it has no seal")
+  written = codec.from_base64_exact(body, codec.base64_url_safe) else panic("it isn't base64")
+  changed = "{seal}.{codec.base64_url(written.replace("SOMETHING", "SOMETHANG"))}"
 
   // Without its checksum, the second would open and say SOMETHANG.
-  tab = open_calm(each(Text(whole[..300]), whole.replace("TUVUSElOR", "TUVUSEFOR")))
+  tab = open_calm(each(Text(whole[..300]), changed))
   expect tab.is_visible("This card didn't arrive whole")
   tab.click("Make a card of your own")
   expect tab.is_visible("Zip Open the Page")
@@ -117,9 +121,9 @@ test "a zipper that cuts off the message is pointed out, and a friend isn't told
 test "finding one card's message doesn't give away the next card's" {
   tab = open_calm(sample_link())
   for sheet in 1..=3 { tap_slider(tab, sheet) }
-  expect hint(tab) == "You found it! YOU ARE LOVED"
+  expect hint(tab) == "You found it! {loved}"
   var next = sample_card()
-  next.sheets[3].marks.truncate(1)
+  next.write("Another", :ink)
   tab.visit("/#{link.code_of(next)}")
   expect hint(tab) == "There's something inside. Pull the zipper!"
   expect tab.count(css(".confetti")) == 0
