@@ -26,7 +26,7 @@ input { width: 100%; min-width: 0 }
 
 @media (max-width: 860px) {
   .tools { grid-auto-flow: column; grid-auto-columns: 1fr }
-  .tools button { flex-direction: column; gap: 2px; height: auto; padding: 0.45rem 0; font-size: 0.8rem }
+  .tools button { flex-direction: column; gap: 2px; height: auto; padding: 0.45rem 0.2rem; font-size: 0.75rem }
   .patches { grid-template-columns: repeat(8, minmax(0, 3rem)) }
   .threads { grid-template-columns: repeat(10, minmax(0, 2.4rem)); gap: 5px }
 }
