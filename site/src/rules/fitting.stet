@@ -22,7 +22,7 @@ pub data Character {
 
 // `depth` is the height that a line takes up, with its accents and commas.
 pub data Measures { characters: List<Character>, depth: Int }
-  where not characters.is_empty() and depth > 0
+  where not characters.is_empty() and 100 <= depth <= 200
 
 // The characters `from..to`, centered in a span that starts at this row of the room.
 pub data Line { from: Int, to: Int, row: Int, span: Span }
@@ -31,9 +31,60 @@ pub data Line { from: Int, to: Int, row: Int, span: Span }
 pub data Block { lines: List<Line>, height: Int, fits: Bool }
 
 // One way to try setting a message. It may split the words that are at least `split` wide.
-data Trial { measures: read Measures, height: Int, split: Int? } where height > 0
+data Trial { measures: read Measures, height: Int, split: Int? } where shortest <= height <= tallest
+
+// Whether these lines have the first `count` characters in order, with none lost or doubled, and
+// each of the maker's line breaks starts one.
+spec fn Measures.is_spelled(self, lines: [Line], count: Int) -> Bool {
+  not lines.is_empty()
+    and lines[0].from == 0
+    and lines[lines.size - 1].to == count
+    and every i in 1..lines.size { lines[i].from == lines[i - 1].to }
+    and every line in lines { @is_unbroken(line.from, line.to) }
+}
+
+spec fn Measures.is_unbroken(self, from: Int, to: Int) -> Bool {
+  0 <= from < to <= @characters.size and every i in from + 1..to { @characters[i].breaks == 0 }
+}
+
+// Whether each line is wholly under the one before.
+spec fn are_stacked(lines: [Line], depth: Int) -> Bool {
+  every i in 1..lines.size { lines[i].row >= lines[i - 1].row + depth }
+}
+
+spec fn Measures.fits_span(self, line: Line, height: Int) -> Bool {
+  0 <= line.from < line.to <= @characters.size
+    and (@characters[line.to - 1].right - @characters[line.from].left) * height
+      <= 100 * (line.span.right - line.span.left)
+}
+
+// How many rows a line takes up.
+fn Measures.rows_at(self, height: Int) -> Int {
+  require shortest <= height <= tallest
+  claim result > 0 and 100 * row_height * result >= @depth * height
+
+  (@depth * height).ceil_div(100 * row_height)
+}
+
+spec fn Measures.is_fitted(self, lines: [Line], height: Int, room: Room) -> Bool {
+  16 <= height <= 70
+    and @is_spelled(lines, @characters.size)
+    and are_stacked(lines, @rows_at(height))
+    and every line in lines {
+      @fits_span(line, height) and room.holds(line.span, line.row, @rows_at(height))
+    }
+}
 
 pub fn fitted(measures: Measures, room: Room) -> Block {
+  claim 16 <= result.height <= 70 and (result.fits or result.height == 16)
+
+  // Whether or not it fits, all of the message is there, and no line runs into another.
+  claim measures.is_spelled(result.lines, measures.characters.size)
+  claim are_stacked(result.lines, measures.rows_at(result.height))
+
+  // Unless the maker is warned, no part of any line is outside the room.
+  claim if result.fits { measures.is_fitted(result.lines, result.height, room) }
+
   if tallest_in(room, measures, none) is some(block) { return block }
   split = split_needed(measures, room) else return overflowing(measures, room)
   tallest_in(room, measures, split) else panic("it fitted at the shortest height")
@@ -53,6 +104,10 @@ fn split_needed(measures: Measures, room: Room) -> Int? {
 }
 
 fn tallest_in(room: Room, measures: Measures, split: Int?) -> Block? {
+  claim if result is some(block) {
+    block.fits and measures.is_fitted(block.lines, block.height, room)
+  }
+
   for height in reverse shortest..=tallest {
     if placed_in(room, Trial { measures, height, split }) is some(lines) {
       return Block { lines, height, fits: true }
@@ -64,6 +119,8 @@ fn tallest_in(room: Room, measures: Measures, split: Int?) -> Block? {
 
 // A block that has room to move up or down goes in the middle of it.
 fn placed_in(room: Room, trial: Trial) -> List<Line>? {
+  claim if result is some(lines) { trial.measures.is_fitted(lines, trial.height, room) }
+
   bands = List.filled_by(row_count, top => room.spans(top, trial.depth()))
   var best = 0, longest_run = 0, run = 0
   for top in 0..row_count {
@@ -74,12 +131,30 @@ fn placed_in(room: Room, trial: Trial) -> List<Line>? {
   trial.set_from(best, bands)
 }
 
+// Whether these are the first lines of the message, each in one of the spans for its row.
+spec fn Trial.is_draft(self, lines: [Line], bands: [List<Span>]) -> Bool {
+  not lines.is_empty()
+    and @measures.is_spelled(lines, lines[lines.size - 1].to)
+    and are_stacked(lines, @depth())
+    and every line in lines {
+      @measures.fits_span(line, @height)
+        and 0 <= line.row < bands.size
+        and bands[line.row].has(line.span)
+    }
+}
+
 // `bands` has the spans for a line at each row. A line may have a choice, as on either side of a
 // patch, so this keeps a draft for each, until one of them gets to the end.
 fn Trial.set_from(self, top: Int, bands: [List<Span>]) -> List<Line>? {
+  claim if result is some(lines) {
+    @is_draft(lines, bands) and last_of(lines).to == @measures.characters.size
+  }
+
   var drafts =
     bands[top].filter_map(span => @line_in(span, top, 0).map(line => List.filled(1, line)))
   while not drafts.is_empty() {
+    invariant every draft in drafts { @is_draft(draft, bands) }
+
     drafts.sort_by(draft => (-last_of(draft).to, -last_of(draft).span.width()))
     if last_of(drafts[0]).to == @measures.characters.size { return drafts[0] }
     drafts = @lengthened(drafts, bands)
@@ -90,6 +165,9 @@ fn Trial.set_from(self, top: Int, bands: [List<Span>]) -> List<Line>? {
 
 // Adds a line to each draft, in each span that's under its last. The first to get to a span has it.
 fn Trial.lengthened(self, drafts: [List<Line>], bands: [List<Span>]) -> List<List<Line>> {
+  proved require every draft in drafts { @is_draft(draft, bands) }
+  claim every draft in result { @is_draft(draft, bands) }
+
   var longer = List<List<Line>>()
   for draft in drafts {
     above = last_of(draft)
@@ -107,7 +185,7 @@ fn Trial.lengthened(self, drafts: [List<Line>], bands: [List<Span>]) -> List<Lis
 fn last_of(lines: [Line]) -> Line { lines[lines.size - 1] }
 
 // In rows.
-fn Trial.depth(self) -> Int { (@measures.depth * @height).ceil_div(100 * row_height) }
+fn Trial.depth(self) -> Int { @measures.rows_at(@height) }
 
 // A blank line of the maker's takes up as much as any other.
 fn Trial.row_after(self, line: Line) -> Int {
@@ -126,6 +204,9 @@ fn Trial.line_in(self, span: Span, row: Int, from: Int) -> Line? {
 
 // The last place where a line of this width can end, or the first if it's too narrow for any.
 fn Trial.line_end(self, from: Int, width: Int) -> Int {
+  require 0 <= from < @measures.characters.size
+  claim @measures.is_unbroken(from, result)
+
   var to = @next_break(from)
   while to < @measures.characters.size and @measures.characters[to].breaks == 0 {
     next = @next_break(to)
@@ -151,6 +232,10 @@ fn Trial.can_start_line(self, character: Character) -> Bool {
 // A block that's about twice as wide as it's high, round whatever shows, and on the card if it can
 // be.
 fn overflowing(measures: Measures, room: Room) -> Block {
+  claim not result.fits and result.height == 16
+  claim measures.is_spelled(result.lines, measures.characters.size)
+  claim are_stacked(result.lines, measures.rows_at(16))
+
   trial = Trial { measures, height: shortest, split: widest_line * 100 / shortest + 1 }
   (window, middle_row) = room.window
   count = measures.characters.size
@@ -158,6 +243,9 @@ fn overflowing(measures: Measures, room: Room) -> Block {
   width = max(F64(2 * area).sqrt(), F64(window.width())).to_int_clamped(0, widest_line)
   var lines = List<Line>(), from = 0
   while from < count {
+    invariant if lines.is_empty() { from == 0 } else { measures.is_spelled(lines, from) }
+    invariant are_stacked(lines, trial.depth())
+
     to = trial.line_end(from, width)
     half = trial.width_of(from, to).ceil_div(2)
     middle = max(min((window.left + window.right) / 2, 960 - margin - half), margin + half)

@@ -220,7 +220,7 @@ pub fn Outlook.progress_in_reading(self, pile: Pile, message: [Point]) -> Progre
   claim result.depth == @depth_found(pile)
 
   // One that can be seen whole is found just when it is, however much else is still covered.
-  claim if not message.is_empty() and @sight_of(message) == :whole {
+  claim if not message.is_empty() and every at in message { @opened.is_uncovered(bottom, at) } {
     result.has_found_message == every at in message { pile.is_uncovered(bottom, at) }
   }
 
@@ -233,11 +233,13 @@ pub fn Outlook.progress_in_reading(self, pile: Pile, message: [Point]) -> Progre
   claim if identical(pile, @opened) and @can_be_seen(bottom) { result.has_found_message }
 
   depth = @depth_found(pile)
-  shown = count_uncovered(pile, message)
-  has_found_message = match @sight_of(message) {
-    :whole if not message.is_empty() => shown == message.size
-    :part => 100 * shown >= percent_to_read * count_uncovered(@opened, message)
-    else => depth == @areas.size - 1
+  (shown, most) = (count_uncovered(pile, message), count_uncovered(@opened, message))
+  has_found_message = if most == 0 {
+    depth == @areas.size - 1
+  } else if most == message.size {
+    shown == most
+  } else {
+    100 * shown >= percent_to_read * most
   }
 
   Progress { depth, has_found_message }
