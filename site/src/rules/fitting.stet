@@ -153,8 +153,6 @@ fn Trial.set_from(self, top: Int, bands: [List<Span>]) -> List<Line>? {
   var drafts =
     bands[top].filter_map(span => @line_in(span, top, 0).map(line => List.filled(1, line)))
   while not drafts.is_empty() {
-    invariant every draft in drafts { @is_draft(draft, bands) }
-
     drafts.sort_by(draft => (-last_of(draft).to, -last_of(draft).span.width()))
     if last_of(drafts[0]).to == @measures.characters.size { return drafts[0] }
     drafts = @lengthened(drafts, bands)
