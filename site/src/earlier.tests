@@ -1,8 +1,10 @@
 // Cards from before there was a Message tool. The files have the sample card as that build wrote
 // it.
+import json
 import test_tabs { BrowserTab, css }
 import ./gestures { open_calm, tap_slider }
 import ./reading { marks_on, words_on }
+import ./rules/link
 
 with test_tabs
 
@@ -45,4 +47,9 @@ test "an earlier card opens with the same sheets, and its words are found as the
   expect sheets.map(sheet => tab.count(css(".sheet-{sheet} .tooth"))) == [118, 89, 70, 0]
   expect sheets.flat_map(sheet => words_on(tab, sheet))
     == ["SOMETHING", "FOR YOU", "KEEP GOING", "ONE MORE", "YOU ARE", "LOVED"]
+}
+
+test "an earlier link has just the sheets, zippers and drawings that were saved, and no message" {
+  card = link.card_in(code.trim()) else panic("it was refused")
+  expect json.encode(card) == saved.trim()
 }

@@ -188,3 +188,10 @@ test "any text at all can be written" (text: Text) {
     unicode.first_graphemes(text, 30) + "!",
   )
 }
+
+test "the highest and lowest letters don't touch the lines beside them" {
+  writing = write_on(card_with([wide()]), "ÇÇ,(Q 🎂\nÅÅÑ)Ê")
+  [upper, lower] = writing.lines.map(runs => stitches_of(Writing { ..writing, lines: [runs] }))[..]
+    else panic("it has two lines")
+  expect upper.all(above => lower.all(below => below.y - above.y > 0.17 * height_of(writing)))
+}

@@ -48,6 +48,7 @@ test "whatever is sewn, all of the room shows, and is clear of teeth, sliders an
         expect cover.shows(at) and not holes.any(hole => encloses(hole, at))
         expect teeth.all(tooth => distance(at, tooth.at) > 8.0)
         expect zippers.all(zipper => distance(at, zipper.slider().at) > 28.0)
+        expect zippers.all(zipper => distance(at, zipper.slider().at + zipper.hang() * 44.0) > 17.0)
         expect tapes.all(tape => distance_to_line(at, tape) > 24.0)
       }
     }

@@ -202,3 +202,14 @@ test "a typed phrase of any letters and length stays on the card, and is still b
     }
   }
 }
+
+test "words with an accent are embroidered, and bend with the cloth" {
+  tab = open_calm()
+  tab.click("Words")
+  tab.type("Your words", "For Zoë")
+  draw(tab, [(250.0, 400.0)])
+  flat = points_in(attribute_of(tab, newest_mark, "d"))
+  tap_slider(tab, 1)
+  (bent, last) = (points_in(attribute_of(tab, newest_mark, "d")), flat.size - 1)
+  expect (bent[last].y - flat[last].y) - (bent[0].y - flat[0].y) > 30.0
+}
