@@ -24,6 +24,8 @@ pub data Writing { lines: List<List<Run>>, fits: Bool }
 data Sign { text: Text, is_typed: Bool, is_right_to_left: Bool, place: Character }
 
 pub fn written(text: Str, room: Room) -> Writing {
+  require not unicode.trim(text).is_empty()
+
   signs = signs_of(text)
   (top, bottom) = reach_of(signs)
   depth = hundredths(max(bottom - top + line_gap, closest_lines))
