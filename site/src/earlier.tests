@@ -1,15 +1,15 @@
-// Cards from before there was a Message tool. The files have the sample card as that build wrote
-// it.
+// Cards as earlier builds wrote them. The sample is from before there was a Message tool.
 import json
 import test_tabs { BrowserTab, css }
-import ./gestures { open_calm, tap_slider }
-import ./reading { marks_on, words_on }
+import ./gestures { dear_nan, open_calm, tap_slider }
+import ./reading { marks_on, message_lines, words_on }
 import ./rules/link
 
 with test_tabs
 
 const code: Str = embed "earlier/sample.link"
 const saved: Str = embed "earlier/sample.json"
+const punctuated: Str = embed "earlier/punctuated.link"
 
 type Source = sealed_link | bare_link | browser
 
@@ -52,4 +52,11 @@ test "an earlier card opens with the same sheets, and its words are found as the
 test "an earlier link has just the sheets, zippers and drawings that were saved, and no message" {
   card = link.card_in(code.trim()) else panic("it was refused")
   expect json.encode(card) == saved.trim()
+}
+
+test "a card that was sent while its punctuation was typed has the same text, now embroidered" {
+  tab = open_calm("/#{punctuated.trim()}")
+  tap_slider(tab, 1)
+  expect words_on(tab, 1) == [`‘Nan’ "1/2" – 50%…`] and message_lines(tab, 2).join(" ") == dear_nan
+  expect tab.texts(css(".transcript")) == [dear_nan] and tab.count(css(".typed")) == 0
 }

@@ -48,9 +48,10 @@ pub fn tap_slider(tab: BrowserTab, sheet: Int) {
   wait(3s)
 }
 
-// The sample's message, and a longer one.
+// The sample's message, a longer one, and one that's full of punctuation.
 pub const loved = "You are loved, more than you know."
 pub const greeting = "Happy 60th birthday, with all our love from Zoë and Tom"
+pub const dear_nan = "Dear Nan — “best cook” in town; 100% true… xx"
 
 // Pasting is much quicker than typing a key at a time.
 pub fn write(tab: BrowserTab, text: Str) {

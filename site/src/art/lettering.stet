@@ -143,10 +143,20 @@ table glyph(character: Char) -> Str? {
   '.'         => "M 0 9.8 L 0 10"
   ','         => "M 0.8 9.4 L 0 11.6"
   ':'         => "M 0 3.8 L 0 4 M 0 9.8 L 0 10"
+  ';'         => "M 0.8 3.8 L 0.8 4 M 0.8 9.4 L 0 11.6"
+  '…'         => "M 0 9.8 L 0 10 M 3 9.8 L 3 10 M 6 9.8 L 6 10"
   '!'         => "M 0.3 0 L 0.3 6.6 M 0.3 9.8 L 0.3 10"
   '?'         => "M 0 1.8 C 1 -1 5.6 -0.4 5.4 2.5 C 5.3 4.6 2.6 4.6 2.6 6.8 M 2.6 9.8 L 2.6 10"
   '\'' or '’' => "M 0.5 0 L 0 2.6"
+  '‘'         => "M 0 0 L 0.5 2.6"
+  '"'         => "M 0 0 L 0 2.6 M 2.6 0 L 2.6 2.6"
+  '“'         => "M 0 0 L 0.5 2.6 M 2.6 0 L 3.1 2.6"
+  '”'         => "M 0.5 0 L 0 2.6 M 3.1 0 L 2.6 2.6"
   '-'         => "M 0 5.6 L 3.8 5.6"
+  '–'         => "M 0 5.6 L 6 5.6"
+  '—'         => "M 0 5.6 L 10 5.6"
+  '/'         => "M 4.6 -0.6 L 0 10.6"
+  '%'         => "M 8.2 0 L 1.8 10 M 1.8 0 C -0.6 0 -0.6 4.2 1.8 4.2 C 4.2 4.2 4.2 0 1.8 0 M 8.2 5.8 C 5.8 5.8 5.8 10 8.2 10 C 10.6 10 10.6 5.8 8.2 5.8"
   '+'         => "M 0 5.4 L 5.6 5.4 M 2.8 2.6 L 2.8 8.2"
   '&'         => "M 7.4 10 L 2 3.6 C -0.6 -1 6.4 -1.2 4.6 3 C 3.6 5 0 5 0 7.6 C 0 11 6 11 7 5.6"
   '('         => "M 2.2 -0.6 Q -2 5 2.2 10.6"

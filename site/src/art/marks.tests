@@ -63,6 +63,15 @@ test "each accented letter has a look of its own, in either case, however it's t
   }
 }
 
+test "everyday punctuation is embroidered, and each has a look of its own" {
+  var looks = List<Look>()
+  for sign in unicode.graphemes(`.,:’-"“”‘;…–—/%`) {
+    look = look_of_words("A{sign}")
+    expect look is :drawn(_) and not looks.has(look)
+    looks.push(look)
+  }
+}
+
 test "an accent leaves its letter where it was" {
   // E is 25.5 wide. Its dots are 11.4 above it.
   expect bounds(:words("E", middle), :medium) == [467.0, 338.0, 493.0, 382.0]

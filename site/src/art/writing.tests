@@ -155,6 +155,7 @@ const pieces: List<Text> = [
   "W",
   "ç,",
   "(Q)",
+  "“5%/—;”",
   "love ",
   "\n",
   "Ø",

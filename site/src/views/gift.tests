@@ -1,7 +1,7 @@
 // A friend who reads a card's message.
 import test_tabs { BrowserTab, css, wait }
 import ../gestures {
-  draw, greeting, open_blank_card, open_calm, open_written, pull_to, tap_slider, write,
+  dear_nan, draw, greeting, open_blank_card, open_calm, open_written, pull_to, tap_slider, write,
 }
 import ../reading { attribute_of, message_lines, message_stitches, opening_of }
 import ../rules/geometry { encloses, point }
@@ -96,12 +96,24 @@ test "a card of one sheet gives its message at once, with its line breaks, and f
   expect not friend.overflows_horizontally(css("html"))
 }
 
+test "a message with everyday punctuation is all embroidered, and arrives as it was typed" {
+  maker = open_written(dear_nan)
+  expect maker.count(css(".trouble")) == 0
+  friend = friend_of(maker)
+  expect maker.count(css(".alert")) == 0
+  tap_slider(friend, 1)
+  opening = opening_of(friend, 1)
+  expect friend.count(css(".typed")) == 0 and message_lines(friend, 2).join(" ") == dear_nan
+  expect message_stitches(friend).all(at => encloses(opening, at))
+  expect transcript(friend) == dear_nan
+}
+
 test "typed words of any script are all in view" {
   set_time_limit(2m)
   text = each(
     "ЖШЩ ЮЖЩШ ЖЖЖЖЖЖЖЖ",
     "🎂🎂🎂🎂🎂🎂🎂🎂🎂",
-    "WWWWWWWWWW;",
+    "WWWWWWWWWW#",
     "生日快乐，我们永远爱你",
     "מזל טוב אמא!",
   )
