@@ -1,7 +1,7 @@
 import ./clearance { fitted }
 import ./geometry { Spot, distance_to_line, encloses }
 import ./grip { slider_near }
-import ./strokes { sewn, straight, through, track_of }
+import ./strokes { nested_from, sewn, straight, through, track_of }
 import ./track { Heading, Turn }
 
 fn outer() -> List<Track> { [straight(130.0, 340.0, 830.0, 340.0)] }
@@ -42,25 +42,6 @@ test "any tracks at all can be laid and opened" (shapes: List<(Spot, Heading, Tu
   for zipper in Outlook([tracks]).opened.layers[0].zippers {
     expect zipper.teeth().all(tooth => tooth.at.is_finite() and tooth.angle.is_finite())
   }
-}
-
-// Four sheets with up to two bowed zippers each. They're smaller on each sheet, and lie round the
-// middle of the card, so that some can be reached and some can't.
-fn nested_from(bows: [(u8, u8, u8)]) -> List<List<Track>> {
-  var sheets = List.filled(4, List<Track>())
-  for i, (a, b, c) in bows[..min(bows.size, 6)] {
-    (sheet, size) = (i % 3, 330.0 - 80.0 * F64(i % 3))
-    ends = [(-1.0, a), (0.0, b), (1.0, c)].map(((side, height)) => {
-      (
-        480.0 + side * size,
-        360.0 + F64((Int(height) * 83 + 60 + 45 * i) % 256 - 128) * size / 400.0,
-      )
-    })
-
-    sheets[sheet].push(fitted(track_of(through(ends)), sheets[sheet]) else continue)
-  }
-
-  sheets
 }
 
 // This friend takes hold of a sheet's sliders, the last first, and runs them a few teeth a frame

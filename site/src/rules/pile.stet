@@ -14,6 +14,8 @@ pub type Layer { tracks: List<Track>, pub readonly zippers: List<Zipper> }
 
 pub fn Layer.is_shut(self) -> Bool { @zippers.all(zipper => zipper.parted == 0) }
 
+pub fn Layer.is_at_rest(self) -> Bool { @zippers.all(Zipper.is_at_rest) }
+
 fn Layer.shut(edit self) {
   claim @is_shut() and @has_seams_as(old self)
 
@@ -279,7 +281,7 @@ pub fn Pile.flatten(edit self, sheet: Int) {
   if @holder == :maker { @layers[sheet].shut() }
 }
 
-pub fn Pile.is_at_rest(self) -> Bool { @layers.all(layer => layer.zippers.all(Zipper.is_at_rest)) }
+pub fn Pile.is_at_rest(self) -> Bool { @layers.all(Layer.is_at_rest) }
 
 pub fn Pile.sway(edit self, seconds: F64) {
   for edit layer in @layers {
@@ -300,5 +302,12 @@ pub fn Pile.settle(edit self) {
 
   for edit layer in @layers {
     for edit zipper in layer.zippers { zipper.settle() }
+  }
+}
+
+// Stills the cloth that lies over a sheet, and lets the rest swing on.
+pub fn Pile.settle_above(edit self, sheet: Int) {
+  for above in 0..sheet {
+    for edit zipper in @layers[above].zippers { zipper.settle() }
   }
 }

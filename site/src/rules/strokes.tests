@@ -43,3 +43,22 @@ pub fn sewn(scribbles: [List<(u8, u8)>]) -> List<Track> {
 
   tracks
 }
+
+// Four sheets with up to two bowed zippers each. They're smaller on each sheet, and lie round the
+// middle of the card, so that some can be reached and some can't.
+pub fn nested_from(bows: [(u8, u8, u8)]) -> List<List<Track>> {
+  var sheets = List.filled(4, List<Track>())
+  for i, (a, b, c) in bows[..min(bows.size, 6)] {
+    (sheet, size) = (i % 3, 330.0 - 80.0 * F64(i % 3))
+    ends = [(-1.0, a), (0.0, b), (1.0, c)].map(((side, height)) => {
+      (
+        480.0 + side * size,
+        360.0 + F64((Int(height) * 83 + 60 + 45 * i) % 256 - 128) * size / 400.0,
+      )
+    })
+
+    sheets[sheet].push(fitted(track_of(through(ends)), sheets[sheet]) else continue)
+  }
+
+  sheets
+}
