@@ -40,6 +40,19 @@ pub fn percent_open(tab: BrowserTab, sheet: Int) -> Int {
   attribute_of(tab, ".sheet-{sheet} .runner", "aria-valuenow").to_int() else panic("it's no number")
 }
 
+// Every slider that's drawn, from the top sheet down.
+pub fn percents_open(tab: BrowserTab) -> List<Int> {
+  var percents = List<Int>()
+  for sheet in 1..=sheets_drawn(tab) {
+    for zipper in 1..=zippers_in(tab, sheet) {
+      slider = "[aria-label='Zipper {zipper} in sheet {sheet}']"
+      percents.push(attribute_of(tab, slider, "aria-valuenow").to_int() else panic("it's no number"))
+    }
+  }
+
+  percents
+}
+
 pub fn sheets_drawn(tab: BrowserTab) -> Int { tab.count(css(".sheet")) }
 
 // These two need the sheet to be in view.

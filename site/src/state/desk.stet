@@ -3,6 +3,7 @@ import ../art/message { message_of }
 import ../art/obstacles { room_among }
 import ../art/writing { Writing, written }
 import ../rules/card { Card }
+import ../rules/opener { Opener, next_to_open }
 import ../rules/outlook { Outlook }
 import ../rules/pile { Holder, Pile, Slider }
 import ../rules/track { most_teeth }
@@ -40,6 +41,14 @@ tested claim @pile.tracks() == @card.tracks()
 // The sliders that are running by themselves, and the tooth that each is going to.
 var glides = Map<Slider, Int>()
 
+// A run of "Open it for me".
+var opener = Opener()
+pub live is_running = @opener.is_running
+pub live has_more_to_open = next_to_open(@pile) is not none
+
+// While a run lasts it has the sliders to itself, and only a friend's screen has one.
+tested claim if @is_running { @glides.is_empty() and @pile.holder == :friend }
+
 pub live sheets_in_view = @pile.sheets_in_view()
 
 // The maker stays with the sheet that they were working on, wherever that has moved to.
@@ -72,7 +81,16 @@ pub fn put_back() {
 fn let_go() {
   hand.abandon()
   @glides.clear()
+  stop_run()
 }
+
+pub fn start_run() {
+  sound.wake()
+  @glides.clear()
+  @opener.start(@pile)
+}
+
+pub fn stop_run() { @opener.stop() }
 
 pub fn flatten(sheet: Int) {
   @glides.retain((slider, _) => slider.sheet != sheet)
@@ -81,6 +99,7 @@ pub fn flatten(sheet: Int) {
 
 // Pulls a slider as far toward a tooth as it will go, and returns whether it got there.
 pub fn pull(slider: Slider, goal: Int) -> Bool {
+  stop_run()
   _ = @glides.swap_remove(slider)
   slide(slider, goal) == goal
 }
@@ -93,7 +112,10 @@ fn slide(slider: Slider, goal: Int) -> Int {
 }
 
 // Sends a slider toward a tooth by itself.
-pub fn glide(slider: Slider, goal: Int) { @glides[slider] = goal }
+pub fn glide(slider: Slider, goal: Int) {
+  stop_run()
+  @glides[slider] = goal
+}
 
 // Where a slider is going, or where it is if it's still.
 pub fn goal_of(slider: Slider) -> Int { @glides.get(slider) else @pile.zipper(slider).parted }
@@ -103,19 +125,20 @@ pub live is_moving = not @glides.is_empty() or not @pile.is_at_rest()
 pub fn wants_calm() -> Bool { Window.matches_media("(prefers-reduced-motion: reduce)") }
 
 task animate {
-  run while @is_moving
+  run while @is_moving or @is_running
 
   is_calm = wants_calm()
   var last_frame = await Window.next_frame()
   loop {
     now = await Window.next_frame()
 
-    // A hidden tab gets no frames, so a long gap counts as a short one.
-    seconds = min(now - last_frame, 34.0) / 1000.0
+    // A hidden tab gets no frames, so a long gap moves things no more than a short one.
+    gap = now - last_frame
+    seconds = min(gap, 34.0) / 1000.0
     last_frame = now
-    advance_glides(
-      if is_calm { most_teeth } else { (seconds * glide_speed).round().to_int_clamped(1, 9) }
-    )
+    teeth = if is_calm { most_teeth } else { (seconds * glide_speed).round().to_int_clamped(1, 9) }
+    advance_glides(teeth)
+    if @is_running { advance_run(max(gap.round().to_int_clamped(), 1), teeth) }
     if is_calm { @pile.settle() } else { @pile.sway(seconds) }
   }
 }
@@ -132,6 +155,10 @@ fn advance_glides(teeth: Int) {
     if reached != next { tell_blocked() }
     if reached != next or reached == goal { _ = @glides.swap_remove(slider) }
   }
+}
+
+fn advance_run(milliseconds: Int, teeth: Int) {
+  sound.rasp(@opener.step(edit @pile, milliseconds, teeth))
 }
 
 pub fn tell_blocked() {

@@ -39,6 +39,7 @@ pub fn take_hold(slider: Slider, at: Point) {
   claim never uses Zipper.slide_to except [Pile.pull]
   claim never uses Pile.refit except [work.take_up_saved]
 
+  desk.stop_run()
   if not desk.pile.can_pull(slider) { return desk.tell_blocked() }
   sound.wake()
   offset = at - desk.pile.zipper(slider).slider().at

@@ -31,3 +31,15 @@ test "a first tap is heard as its slider runs, unless the sound is off" {
   tap_slider(tab, 1)
   expect Speaker.click.calls.size == if wants_sound { 4 } else { 0 }
 }
+
+test "a run wakes the speaker and sounds like taps, unless the sound is off" {
+  (tab, wants_sound) = (open_calm(), each(true, false))
+  if not wants_sound { tab.click("Turn sound off") }
+  tab.click("Preview")
+
+  // This moves nothing, and uses up the waking that the speaker ignores.
+  tab.press_in("Zipper 1 in sheet 1", "home")
+  tab.click("Open it for me")
+  wait(3s)
+  expect Speaker.click.calls.size == if wants_sound { 3 * 4 } else { 0 }
+}

@@ -37,6 +37,7 @@ pub view Gift() {
     <header>
       <h1>"A card for you"</h1>
       <SoundSwitch/>
+      <OpenForMe/>
       <button disabled={desk.pile.layers.all(layer => layer.is_shut())} on.click={start_again()}>
         <Icon name={icons.rotate_ccw}/>"Zip it up"
       </button>
@@ -64,6 +65,18 @@ pub view Gift() {
     </main>
     if @progress.has_found_message { <Confetti/> }
   </div>
+}
+
+// This is one button whatever it reads, so that it keeps the focus.
+view OpenForMe() {
+  <button
+    class="open-for-me"
+    disabled={not desk.is_running and not desk.has_more_to_open}
+    on.click={if desk.is_running { desk.stop_run() } else { desk.start_run() }}
+  >
+    <Icon name={if desk.is_running { icons.square } else { icons.play }}/>
+    if desk.is_running { "Stop" } else { "Open it for me" }
+  </button>
 }
 
 fn zip_up() { desk.put_back() }
