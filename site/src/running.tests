@@ -1,8 +1,9 @@
 // "Open it for me", on the friend's screen.
 import test_tabs { BrowserTab, css, open_tab, wait }
 import ./art/sample { sample_card }
-import ./gestures { draw, loved, open_blank_card, open_calm, pull_to, write }
-import ./reading { percents_open, teeth_of }
+import ./gestures { draw, loved, open_blank_card, move_to, open_calm, press_at, pull_to, write }
+import ./reading { percents_open, slider_of, teeth_of }
+import ./rules/geometry { point }
 import ./rules/link
 
 with test_tabs
@@ -149,4 +150,104 @@ test "a run ends quietly at a slider that's hidden, which leaves nothing to open
   wait(500ms)
   expect percents_open(tab) == [100, 0] and hint(tab) == "That's as far as this card opens."
   expect tab.is_disabled(button) and not tab.screen().contains("in the way")
+}
+
+// Opens the sample, and lets a run go on for this long.
+fn open_running(time: Duration) -> BrowserTab {
+  tab = open_tab(sample_link())
+  tab.click(button)
+  wait(time)
+  tab
+}
+
+// Expects the run to be over, and returns where the sliders are five seconds later.
+fn at_last(tab: BrowserTab) -> List<Int> {
+  expect tab.is_visible(button)
+  wait(5s)
+  percents_open(tab)
+}
+
+test "Zip it up ends a run, and every zipper stays shut" {
+  set_time_limit(3m)
+  tab = open_running(2300ms)
+  expect 0 < percents_open(tab)[1] < 100
+  tab.click("Zip it up")
+  expect at_last(tab) == [0] and tab.is_disabled("Zip it up")
+  expect hint(tab) == "There's something inside. Pull the zipper!"
+}
+
+test "Home or an arrow on a running slider ends the run, and goes from where the slider is" {
+  set_time_limit(3m)
+  tab = open_running(500ms)
+  tab.focus(first_slider)
+  caught_at = percents_open(tab)[0]
+  (key, percent) = each(("home", 0), ("left", caught_at - 5), ("right", caught_at + 5))
+  tab.press(key)
+  expect 45 < caught_at < 70 and (at_last(tab)[0] - percent).abs() <= min(percent, 1)
+}
+
+test "a key that works another slider ends the run, and any other key doesn't" {
+  set_time_limit(3m)
+  tab = open_running(2100ms)
+  tab.press_in(first_slider, "tab")
+  expect tab.is_visible("Stop")
+  tab.press_in(first_slider, "end")
+  stopped = percents_open(tab)
+  expect 0 < stopped[1] < 100 and at_last(tab) == stopped
+}
+
+test "a hand that catches the running slider ends the run, and can drag it back or tap it on" {
+  set_time_limit(3m)
+  tab = open_running(500ms)
+  press_at(tab, slider_of(tab, 1))
+  caught = percents_open(tab)
+  expect 45 < caught[0] < 70 and at_last(tab) == caught
+  is_dragged = each(true, false)
+  if is_dragged { move_to(tab, point(10.0, 380.0)) }
+  tab.pointer_up()
+  expect at_last(tab)[..] == if is_dragged { [0][..] } else { [100, 0][..] }
+}
+
+test "a slider that was already held when the run began still obeys the hand" {
+  tab = open_calm(sample_link())
+  teeth = teeth_of(tab, 1)
+  press_at(tab, teeth[0])
+  tab.press_in(button, "enter")
+  expect percents_open(tab) == [100, 0]
+  move_to(tab, teeth[58])
+  expect at_last(tab) == [50, 0]
+}
+
+test "a run takes over from a slider that's on its way to shutting" {
+  set_time_limit(3m)
+  tab = open_running(1500ms)
+  tab.press_in(first_slider, "home")
+  wait(200ms)
+  expect percents_open(tab)[0] < 90 and sliders_run(tab) == [0, 1, 2]
+}
+
+test "no slider moves on the maker's screen, or on the next card, after a run is left" {
+  set_time_limit(3m)
+  tab = open_tab("/")
+  tab.click("Preview")
+  tab.click(button)
+  wait(300ms)
+  var other = sample_card()
+  other.write("Another", :ink)
+  match each("link", "back", "another card") {
+    "link" => tab.click("Back to my card")
+    "back" => tab.back()
+    else => tab.visit("/#{link.code_of(other)}")
+  }
+
+  wait(5s)
+  expect percents_open(tab) == [0] and not tab.is_visible("Stop")
+}
+
+test "the sample still starts to open for someone who leaves it after stopping a run" {
+  set_time_limit(3m)
+  tab = open_running(100ms)
+  for target in ["Stop", "Make your own"] { tab.click(target) }
+  wait(1500ms)
+  expect 50 < percents_open(tab)[0] < 80
 }

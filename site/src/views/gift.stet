@@ -69,6 +69,14 @@ pub view Gift() {
 
 // This is one button whatever it reads, so that it keeps the focus.
 view OpenForMe() {
+  // A browser can keep a page that's left for another site, and bring it back as it was.
+  task stop_on_leaving {
+    loop {
+      await Window.wait_for(["pagehide"])
+      desk.stop_run()
+    }
+  }
+
   <button
     class="open-for-me"
     disabled={not desk.is_running and not desk.has_more_to_open}

@@ -20,8 +20,10 @@ pub view Workshop() {
   var is_sharing = false
   live code = link.code_of(work.card)
 
-  // A newcomer sees the sample start to open, unless they've already begun on it themselves.
+  // A newcomer sees the sample start to open, unless they've already begun on it themselves. To
+  // someone who has just left a run, it would look as if that hadn't ended.
   task show_off {
+    if desk.has_left_run { return }
     await sleep(600ms)
     is_untouched = desk.pile.lifted == 0
       and desk.pile.layers[0].is_shut()
