@@ -1,5 +1,5 @@
 // "Open it for me", on the friend's screen.
-import test_tabs { BrowserTab, css, open_tab, wait }
+import test_tabs { BrowserTab, css, open_blank_tab, open_tab, wait }
 import ./art/sample { sample_card }
 import ./gestures { draw, loved, open_blank_card, move_to, open_calm, press_at, pull_to, write }
 import ./reading { percents_open, slider_of, teeth_of }
@@ -250,4 +250,27 @@ test "the sample still starts to open for someone who leaves it after stopping a
   for target in ["Stop", "Make your own"] { tab.click(target) }
   wait(1500ms)
   expect 50 < percents_open(tab)[0] < 80
+}
+
+test "every button is in view on a phone, and nothing shifts during a run or after it" {
+  set_time_limit(3m)
+  (width, height) = each((360, 740), (740, 360))
+  tab = open_blank_tab()
+  tab.add_touch_screen()
+  tab.set_reduced_motion(true)
+  tab.resize(width, height)
+  tab.visit(sample_link())
+  parts = css("header > :is(button, a), .cloth-card")
+  boxes = tab.bounding_boxes(parts)
+  expect boxes.size == 5
+  for box in boxes {
+    expect box.x >= 0.0 and box.x + box.width <= F64(width)
+    expect box.y >= 0.0 and box.y + box.height <= F64(height)
+  }
+
+  tab.tap(button)
+  expect tab.is_visible("Stop") and tab.bounding_boxes(parts) == boxes
+  wait(2100ms)
+  expect_sample_is_open(tab)
+  expect tab.bounding_boxes(parts) == boxes and not tab.overflows_horizontally(css("html"))
 }

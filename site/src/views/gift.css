@@ -10,6 +10,9 @@
 .gift .stage > :global(.cloth-card) { width: min(100cqw, (100cqh - 3.6rem) * 4 / 3) }
 .gift .hint { min-height: 0; font: italic 1.25rem var(--font-heading) }
 
+/* It's as wide when it reads Stop, so that nothing else moves under the finger that pressed it. */
+.open-for-me { min-width: min(10.5em, 100%) }
+
 /* The message lengthens the page, so that the card doesn't move under the hand that finds it. */
 .gift.with-message { height: auto; min-height: 100dvh }
 .gift.with-message .stage { container-type: normal; align-content: start }
@@ -34,6 +37,11 @@
 
 @media (max-width: 860px) {
   .gift { padding: 0.6rem 0.6rem 0 }
+}
+
+/* A button that doesn't fit beside the title goes under the others. */
+@media (min-width: 601px) and (min-height: 481px) {
+  .gift header { justify-content: end }
 }
 
 /* A phone that's on its side has no height to spare for a header. */
