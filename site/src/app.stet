@@ -3,6 +3,7 @@ import site
 import widgets/shortcuts { Command }
 import widgets/toasts
 import widgets/tooltips
+import ./rules/opener { Opener }
 import ./rules/outlook { Outlook }
 import ./rules/pile { Pile }
 import ./rules/zipper { Zipper }
@@ -30,6 +31,9 @@ claim never uses Pile.put_back except [gift.zip_up, sheets.start_over, visit.fol
 claim never uses Pile.hand_to except [visit.follow_address]
 claim never uses Pile.refit except [work.save, work.take_up_saved, visit.follow_address]
 claim never uses Pile.new except [desk.first_pile, Outlook.new]
+
+// Only its button starts a run, so nothing takes up one that has ended.
+claim never uses Opener.start except [gift.start_or_stop]
 
 // Every sound goes through `rasp`, so its claim covers the page.
 claim never uses Speaker.click except [sound.rasp]

@@ -46,7 +46,9 @@ pub fn percents_open(tab: BrowserTab) -> List<Int> {
   for sheet in 1..=sheets_drawn(tab) {
     for zipper in 1..=zippers_in(tab, sheet) {
       slider = "[aria-label='Zipper {zipper} in sheet {sheet}']"
-      percents.push(attribute_of(tab, slider, "aria-valuenow").to_int() else panic("it's no number"))
+      percents.push(
+        attribute_of(tab, slider, "aria-valuenow").to_int() else panic("it's no number")
+      )
     }
   }
 

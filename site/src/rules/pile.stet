@@ -307,6 +307,8 @@ pub fn Pile.settle(edit self) {
 
 // Stills the cloth that lies over a sheet, and lets the rest swing on.
 pub fn Pile.settle_above(edit self, sheet: Int) {
+  claim every above in 0..sheet { @layers[above].is_settled() }
+
   for above in 0..sheet {
     for edit zipper in @layers[above].zippers { zipper.settle() }
   }

@@ -162,6 +162,9 @@ fn advance_glides(teeth: Int) {
 }
 
 fn advance_run(milliseconds: Int, teeth: Int) {
+  claim never uses Zipper.slide_to except [Pile.pull]
+  claim never uses Pile.refit except [work.take_up_saved]
+
   sound.rasp(@opener.step(edit @pile, milliseconds, teeth))
 }
 

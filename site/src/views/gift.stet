@@ -80,11 +80,15 @@ view OpenForMe() {
   <button
     class="open-for-me"
     disabled={not desk.is_running and not desk.has_more_to_open}
-    on.click={if desk.is_running { desk.stop_run() } else { desk.start_run() }}
+    on.click={start_or_stop()}
   >
     <Icon name={if desk.is_running { icons.square } else { icons.play }}/>
     if desk.is_running { "Stop" } else { "Open it for me" }
   </button>
+}
+
+fn start_or_stop() {
+  if desk.is_running { desk.stop_run() } else { desk.start_run() }
 }
 
 fn zip_up() { desk.put_back() }
