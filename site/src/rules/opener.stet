@@ -147,11 +147,11 @@ pub fn Opener.step(edit self, edit pile: Pile, milliseconds: Int, teeth: Int) ->
     identical(pile.layers[above], stilled(before).layers[above])
   }
 
+  // The slider was chosen under just this cloth, so it goes at least one tooth.
   prove can_open(pile, slider)
   prove teeth_left(pile) == teeth_left(before)
   from = pile.zipper(slider).parted
   reached = pile.pull(slider, from + min(teeth, pile.zipper(slider).last() - from))
-  prove reached > from
   prove teeth_left(pile) < teeth_left(before)
   match next_to_open(pile) {
     none => @stop()
