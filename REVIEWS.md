@@ -80,3 +80,70 @@ I saw each of these. They follow from a gap that's known, or from a rule as it's
   was sent can't be edited.
 - **A run's speed depends on the screen.** At 360 frames a second, in a page test, the sample opened in
   under the 3 seconds that the ticket gives as the least.
+
+## 2027-01-09, of 8450c8f
+
+Two more bugs, both in how input is read. The code is the same as in the review above, so its three
+bugs are still open, and these are numbered after them.
+
+### What was tried
+
+I drove the built page in Chromium, mostly on the maker's screen. Fingers and the input method were
+emulated, so neither bug has been seen on a real phone or with a real keyboard for Chinese.
+
+- 16 shapes of zipper, such as a heart, a spiral, a figure of eight and a stroke that doubles back,
+  each with a message. Each opened, and showed all of it.
+- 1,100 random actions on 10 cards, with Ctrl+Z in the middle of strokes and of reordering. Nothing
+  threw an error. Undo led back to the first card, and Redo and a reload to the last.
+- A link and a save from each of three older builds (355e737, d537f92 and 24db416). All opened.
+- A killed browser, and an old page brought back by Back after later edits, neither of which lost
+  work. With storage blocked, the page works and the maker is told.
+- The three rules in SPEC.md: teeth alternate and return to their places, sharp corners are rounded,
+  and a covered slider ignores a key, a tap and a drag, even if it's covered while it's held.
+- Taps, pinching, input methods, Ctrl+Z on a Russian keyboard, dark mode, forced colors, and the
+  maker's screen in seven windows from 320 wide.
+- A card with all 48 zippers, whose run opened them in 54 seconds. Typing stayed quick in a message of
+  nearly 300 characters.
+
+I counted the sound's clicks, on and off, but didn't listen to it, or try another browser.
+
+### Bugs, worst first
+
+**4. On a phone, a tap on a slider fails if the finger slips by 4 pixels.**
+
+- Input: open the sample's link on a touch screen of 360 by 740. Touch the first slider, move the
+  finger 4 pixels down, and lift it, all in a tenth of a second.
+- Right: the zipper runs open. README.md says "tap it to run it to the end". Chromium itself counts
+  this touch as a tap, even with a slip of 8 pixels, and so does the page with a mouse at 1280 by 860.
+- Seen: the slider stays at 0%, with no notice. If the slip is along the zipper, it opens by 1 or 2%
+  and stops. An open zipper isn't shut by such a tap either. A slip of 3 pixels works, which is about
+  half a millimeter. It's the same at 390 by 844 and 740 by 360. On the maker's screen, a tap on bare
+  cloth that slips by 5 pixels sews a zipper.
+
+**5. Chinese that's refused as too long leaves Latin letters in the message.**
+
+- Input: sew a zipper from (100,360) to (860,360) on a blank card, and write a message of 297
+  characters, such as `好` repeated. With a pinyin input method, type `shengrikuaile` and choose
+  `生日快乐`, which would make 301.
+- Right: the message is as it was. README.md says that typing past 300 "is refused with a notice".
+- Seen: the message ends `好好好she`, in the box and under the friend's card. If there are 290
+  characters to begin with, the same word is rightly taken, but three notices refuse it first, saying
+  that it "would make" 301, 302 and 303. The true count is 294.
+
+### For the owner to decide
+
+- **The colors that a maker starts with can make a message hard to read.** On a blank card, sew a
+  zipper in each of sheets 1, 2 and 3, and write a message. It's in rose on the red gingham that was
+  put under them, and at 360 wide it can barely be made out. It's still plain under the card.
+- **Words in ordinary type don't part with the cloth.** Sew a zipper from (480,70) to (480,650), and put
+  `Happy birthday Mum ♥` on the same sheet at (470,250). Once it's open, the whole phrase has gone
+  with the left lip, and `day Mu` has vanished into the gap. Without the ♥, each half goes with its
+  own lip. README.md says only that such a phrase "doesn't bend".
+- **Removing a sheet can give the surprise away, and Send doesn't warn.** Sew one zipper on a blank
+  card, write a message, and press Remove, which takes the bottom sheet. The message moves to the
+  front, and the friend gets "You found it!" with the zipper shut.
+- **A maker who writes first sews the zipper in the wrong sheet.** On a blank card, write a message,
+  take up Zipper and draw. The top sheet is still lifted off, so the zipper goes in sheet 2 and there's
+  "No way in". The maker is told. Should putting Message down put the sheets back?
+- **With forced colors, as in Windows' high contrast, the ten threads are blank circles.** Only their
+  tooltips tell them apart.
