@@ -1,7 +1,9 @@
 // The things that a person does on the card, for the page tests.
 import test_tabs { BrowserTab, css, open_blank_tab, wait }
+import ./art/sample { sample_card }
 import ./reading { slider_of }
-import ./rules/geometry { Point }
+import ./rules/geometry { Point, card_width }
+import ./rules/link
 import ./rules/strokes { through }
 
 // The cloth doesn't swing for someone who has asked for less motion, which saves a test many
@@ -12,6 +14,18 @@ pub fn open_calm(address: Str = "/", browser: Str = "tab") -> BrowserTab {
   tab.visit(address)
   tab
 }
+
+// The same, with a touch screen of this size.
+pub fn open_phone(width: Int, height: Int, address: Str = "/") -> BrowserTab {
+  tab = open_blank_tab()
+  tab.add_touch_screen()
+  tab.set_reduced_motion(true)
+  tab.resize(width, height)
+  tab.visit(address)
+  tab
+}
+
+pub fn sample_link() -> Text { "/#{link.code_of(sample_card())}" }
 
 pub fn open_blank_card() -> BrowserTab {
   tab = open_calm()
@@ -37,7 +51,19 @@ pub fn drag(tab: BrowserTab, stroke: [Point]) {
 
 pub fn draw(tab: BrowserTab, corners: [(F64, F64)]) { drag(tab, through(corners)) }
 
-// These two wait for the cloth to come to rest.
+// These three wait for the cloth to come to rest. A touch's moves are in pixels from where it
+// began.
+pub fn touch(tab: BrowserTab, at: Point, moves: [Point]) {
+  pixel = card_width / tab.bounding_box(surface()).width
+  tab.finger_down(surface(), at.x, at.y)
+  for move in moves {
+    tab.finger_move(surface(), at.x + move.x * pixel, at.y + move.y * pixel)
+  }
+
+  tab.finger_up()
+  wait(300ms)
+}
+
 pub fn pull_to(tab: BrowserTab, sheet: Int, to: Point) {
   drag(tab, [slider_of(tab, sheet), to])
   wait(2s)

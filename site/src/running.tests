@@ -1,7 +1,10 @@
 // "Open it for me", on the friend's screen.
 import test_tabs { BrowserTab, css, open_blank_tab, open_tab, wait }
 import ./art/sample { sample_card }
-import ./gestures { draw, loved, open_blank_card, move_to, open_calm, press_at, pull_to, write }
+import ./gestures {
+  draw, loved, open_blank_card, move_to, open_calm, open_phone, press_at, pull_to, sample_link,
+  write,
+}
 import ./reading { percents_open, slider_of, teeth_of }
 import ./rules/geometry { point }
 import ./rules/link
@@ -10,8 +13,6 @@ with test_tabs
 
 const button = "Open it for me"
 const first_slider = "Zipper 1 in sheet 1"
-
-fn sample_link() -> Text { "/#{link.code_of(sample_card())}" }
 
 fn hint(tab: BrowserTab) -> Text { tab.texts(css(".hint, .transcript")).join(" ") }
 
@@ -255,11 +256,7 @@ test "the sample still starts to open for someone who leaves it after stopping a
 test "every button is in view on a phone, and nothing shifts during a run or after it" {
   set_time_limit(3m)
   (width, height) = each((360, 740), (740, 360))
-  tab = open_blank_tab()
-  tab.add_touch_screen()
-  tab.set_reduced_motion(true)
-  tab.resize(width, height)
-  tab.visit(sample_link())
+  tab = open_phone(width, height, sample_link())
   parts = css("header > :is(button, a), .cloth-card")
   boxes = tab.bounding_boxes(parts)
   expect boxes.size == 5
