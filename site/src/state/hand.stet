@@ -1,5 +1,6 @@
 // Follows one pointer over the card, and decides what it's doing.
-import ../rules/geometry { Point, card_width, point }
+import browser
+import ../rules/geometry { Point, card_width, distance, point }
 import ../rules/grip { slider_near }
 import ../rules/pile { Slider }
 import ./desk
@@ -9,8 +10,22 @@ import ./visit
 
 pub type Cursor = plain | aiming | open | closed
 
+// A press that stays within 8 of the screen's pixels is a tap. The half allows for rounding.
+const tap_pixels = 8.5
+
+data Press {
+  id: Int,
+
+  // In the window's pixels.
+  origin: Point,
+  is_tap: Bool = true,
+
+  // Where on the card it has been since it was last acted on.
+  path: List<Point> = [],
+}
+
 // The pointer that's pressed. Any other finger is ignored until this one lifts.
-var pressed: Int? = none
+var pressed: Press? = none
 var is_over_slider = false
 
 // Drawing lays a sheet flat, so a hand that's pulling must never be drawing as well.
@@ -29,9 +44,9 @@ pub live cursor: Cursor = if pulling.is_holding {
 }
 
 pub fn press(event: PointerEvent) {
-  if event.button != 0 or (@pressed is some(id) and id != event.id) { return }
+  if event.button != 0 or (@pressed is some(held) and held.id != event.id) { return }
   abandon()
-  @pressed = event.id
+  @pressed = Press { id: event.id, origin: pixel_of(event) }
   if slider_under(event) is some(slider) {
     pulling.take_hold(slider, place_of(event))
   } else if visit.purpose == :making {
@@ -41,20 +56,34 @@ pub fn press(event: PointerEvent) {
 
 pub fn move(event: PointerEvent) {
   if @pressed is none { return hover(event) }
-  if @pressed != event.id { return }
-  pulling.drag(place_of(event))
-  making.extend(place_of(event))
+  if edit @pressed is some(held) and held.id == event.id {
+    for at in held.follow(event) {
+      pulling.drag(at)
+      making.extend(at)
+    }
+  }
+}
+
+// The places to act on now. They're held back while the press may be a tap, so that a tap is all in
+// one place, and a stroke still gets its start.
+fn Press.follow(edit self, event: PointerEvent) -> List<Point> {
+  @path.push(place_of(event))
+
+  // A pinch spreads each of the window's pixels over several of the screen's.
+  zoom = window.visual_viewport?.scale else 1.0
+  if distance(pixel_of(event), @origin) * zoom > tap_pixels { @is_tap = false }
+  if @is_tap { [] } else { replace(edit @path, []) }
 }
 
 pub fn release(event: PointerEvent) {
-  if @pressed != event.id { return }
+  if @pressed?.id != event.id { return }
   @pressed = none
   pulling.let_go()
   making.finish()
 }
 
 pub fn cancel(event: PointerEvent) {
-  if @pressed == event.id { abandon() }
+  if @pressed?.id == event.id { abandon() }
 }
 
 // Ends whatever the pointer was doing, and adds nothing to the card.
@@ -74,6 +103,8 @@ pub fn leave() {
   @is_over_slider = false
   making.hover(none)
 }
+
+fn pixel_of(event: PointerEvent) -> Point { point(event.client_x, event.client_y) }
 
 fn place_of(event: PointerEvent) -> Point { point(event.x, event.y) * (card_width / event.width) }
 

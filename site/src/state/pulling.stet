@@ -11,7 +11,8 @@ import ./desk
 import ./sound
 import ./work
 
-// A press that stays this close to where it began is a tap.
+// A drag that stays this close to where it began is still a tap. On a card that's drawn large, this
+// is more than the pixels that hand.stet allows.
 const tap_radius = 9.0
 
 const teeth_per_key = 6
