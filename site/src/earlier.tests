@@ -2,7 +2,10 @@
 import json
 import test_tabs { BrowserTab, css }
 import ./gestures { dear_nan, open_calm, tap_slider }
-import ./reading { marks_on, message_lines, words_on }
+import ./reading {
+  attribute_of, marks_on, message_lines, opening_of, points_in, slider_of, words_on,
+}
+import ./rules/geometry { distance, encloses }
 import ./rules/link
 
 with test_tabs
@@ -10,6 +13,9 @@ with test_tabs
 const code: Str = embed "earlier/sample.link"
 const saved: Str = embed "earlier/sample.json"
 const punctuated: Str = embed "earlier/punctuated.link"
+const love_you: Str = embed "earlier/love_you.link"
+const meet_me: Str = embed "earlier/meet_me.link"
+const much_love: Str = embed "earlier/much_love.link"
 
 type Source = sealed_link | bare_link | browser
 
@@ -59,4 +65,21 @@ test "a card that was sent while its punctuation was typed has the same text, no
   tap_slider(tab, 1)
   expect words_on(tab, 1) == [`‘Nan’ "1/2" – 50%…`] and message_lines(tab, 2).join(" ") == dear_nan
   expect tab.texts(css(".transcript")) == [dear_nan] and tab.count(css(".typed")) == 0
+}
+
+test "Words that were sent in ordinary type are embroidered, and every letter still shows" {
+  (sent, phrase) = each(
+    (love_you, "Love you… always"),
+    (meet_me, "Meet me 14/2 at 8"),
+    (much_love, "Much love, Zoë xx"),
+  )
+  tab = open_calm("/#{sent.trim()}")
+  tap_slider(tab, 1)
+  expect words_on(tab, 2) == [phrase] and tab.count(css(".typed")) == 0
+  expect tab.texts(css(".hint")) == ["You found it! {phrase}"]
+  stitches = points_in(attribute_of(tab, ".sheet-2 .mark path:nth-of-type(2)", "d"))
+  (opening, slider, across) =
+    (opening_of(tab, 1), slider_of(tab, 1), stitches.map(at => at.x).sorted())
+  expect stitches.all(at => encloses(opening, at) and distance(at, slider) > 28.0)
+  expect (across[0] + across[across.size - 1]).is_near(960.0, 0.2)
 }
