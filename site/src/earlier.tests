@@ -3,7 +3,7 @@ import json
 import test_tabs { BrowserTab, css }
 import ./gestures { dear_nan, open_calm, tap_slider }
 import ./reading {
-  attribute_of, marks_on, message_lines, opening_of, points_in, slider_of, words_on,
+  attribute_of, marks_on, message_lines, opening_of, points_in, slider_of, teeth_of, words_on,
 }
 import ./rules/geometry { distance, encloses }
 import ./rules/link
@@ -82,4 +82,7 @@ test "Words that were sent in ordinary type are embroidered, and every letter st
     (opening_of(tab, 1), slider_of(tab, 1), stitches.map(at => at.x).sorted())
   expect stitches.all(at => encloses(opening, at) and distance(at, slider) > 28.0)
   expect (across[0] + across[across.size - 1]).is_near(960.0, 0.2)
+
+  // A tooth's head reaches 4.3 past its middle, and the thread 3.2 past a stitch.
+  expect teeth_of(tab, 1).all(tooth => stitches.all(at => distance(at, tooth) > 7.5))
 }

@@ -8,14 +8,39 @@ pub const letter_height = 10.0
 pub const letter_gap = 3.2
 pub const space_width = 3.0
 
+// As a part of a letter's height.
+pub const thread_width = 0.17
+
 const side_margin = 40.0
+
+// A phrase with any other character may have been sent while the alphabet lacked it, and a card
+// doesn't say when it was made. So nothing may be added to these.
+const first_alphabet = "ABCDEFGHIJKLMNOPQRSTUVWXYZ 0123456789.,:!?'’-+&()"
+
+// Type seldom reached the corners of its room, which may be under the cloth, and capitals would.
+const share_of_room = 0.95
 
 // Where a phrase ends up, once it has been shrunk and moved to fit between the card's sides.
 pub data Setting { center: Point, width: F64, height: F64 }
 
 pub fn setting_of(phrase: Str, center: Point, height: F64) -> Setting {
-  natural = (if embroidered(phrase) is some((_, width)) { width } else { typed_width(phrase) })
-    * (height / letter_height)
+  (characters, scale) = (phrase.chars.list(), height / letter_height)
+  (_, stitched) =
+    embroidered(phrase) else return fitted(characters.sum(room_in_type) * scale, center, height)
+  if characters.all(character => first_alphabet.contains("{character.upper_ascii()}")) {
+    return fitted(stitched * scale, center, height)
+  }
+
+  // These keep to the room that they had in type, thread and all. An accent that was typed apart
+  // from its letter adds none, so that it makes no difference.
+  room = characters.filter(character => accent(character) is none).sum(room_in_type) * scale
+  outside = stitched * scale + thread_width * height
+  width = min(outside, share_of_room * room)
+  setting = fitted(width, center, height * (width / outside))
+  Setting { ..setting, width: setting.width - thread_width * setting.height }
+}
+
+fn fitted(natural: F64, center: Point, height: F64) -> Setting {
   width = min(natural, card_width - 2.0 * side_margin)
   slack = (card_width - width) / 2.0 - side_margin
   Setting {
@@ -93,13 +118,9 @@ table accent(mark: Char) -> Str? {
 }
 
 // A guess, for a phrase that the browser sets in its own type. Emoji and Asian scripts are wider.
-fn typed_width(phrase: Str) -> F64 {
-  var width = 0.0
-  for character in phrase.chars {
-    width += if character < '\u{2000}' { 8.0 } else { 14.0 }
-  }
-
-  width
+// Cards that have been sent rely on it.
+fn room_in_type(character: Char) -> F64 {
+  if character < '\u{2000}' { 8.0 } else { 14.0 }
 }
 
 table glyph(character: Char) -> Str? {

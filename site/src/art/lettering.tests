@@ -67,9 +67,9 @@ fn expect_as_sent(phrase: Text, x: u8, gauge: Gauge) {
     expect sent.left - 0.001 <= at.x - thread / 2.0 and at.x + thread / 2.0 <= sent.right + 0.001
   }
 
-  // They're no smaller than they have to be.
-  expect setting.height == gauge.letter
-    or (setting.width + thread).is_near(sent.right - sent.left, 0.001)
+  // They're at most a twentieth smaller than they'd have to be with each accent as one character.
+  room = first_sent(unicode.nfc(phrase), F64(spot.x), gauge.letter)
+  expect setting.height == gauge.letter or setting.width + thread > 0.949 * (room.right - room.left)
 }
 
 test "each character keeps to the room that it was first given" {

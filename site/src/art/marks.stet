@@ -3,7 +3,7 @@ import ../rules/card { Mark }
 import ../rules/geometry { Point, Spot, distance, length_of, point, resampled }
 import ../rules/supplies { Thread }
 import ./figure { Figure, stitches, stroked, supple }
-import ./lettering { Setting, lettered, setting_of }
+import ./lettering { Setting, lettered, setting_of, thread_width }
 import ./patches { patch_figures, topstitch }
 
 // A phrase that the alphabet can't embroider is typed. It rides on the cloth, and doesn't bend.
@@ -20,7 +20,7 @@ pub fn look_of(mark: Mark) -> Look {
 
 pub fn look_of_phrase(phrase: Str, setting: Setting, thread: Thread) -> Look {
   lines = lettered(phrase, setting) else return :typed(phrase, setting)
-  :drawn(yarn(lines.map(line => supple(line, 7.0)), thread, 0.17 * setting.height))
+  :drawn(yarn(lines.map(line => supple(line, 7.0)), thread, thread_width * setting.height))
 }
 
 // Rounds off the corners between the points of a stroke, and spaces them so that it can bend.
