@@ -3,7 +3,7 @@ import test_tabs { BrowserTab, css, wait }
 import ../gestures {
   dear_nan, draw, greeting, open_blank_card, open_calm, open_written, pull_to, tap_slider, write,
 }
-import ../reading { attribute_of, message_lines, message_stitches, opening_of }
+import ../reading { attribute_of, line_from_the_left, message_lines, message_stitches, opening_of }
 import ../rules/geometry { encloses, point }
 
 with test_tabs
@@ -129,4 +129,16 @@ test "typed words of any script are all in view" {
       }
     }
   }
+}
+
+test "numbers in Hebrew and Arabic follow from the right, and Latin letters from the left" {
+  maker = open_written("נתראה בשעה 10 – 12")
+  expect maker.count(css(".trouble")) == 0
+  expect [1, 2].map(line => line_from_the_left(maker, line)) == ["#", "12–10"]
+  maker.press("ctrl+a")
+  maker.paste("Your message", "نراكم الساعة 10 - 12\nשלום Tom and Ann\nשלום 1 2 3")
+  friend = friend_of(maker)
+  tap_slider(friend, 1)
+  expect [1, 2, 3, 4].map(line => line_from_the_left(friend, line))
+    == ["#", "12-10#", "TOMANDANN#", "321#"]
 }
