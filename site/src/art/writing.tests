@@ -1,4 +1,5 @@
 // These go by the stitches that are drawn, and not by the room that they were fitted to.
+import ../reading { Seen, from_the_left, letters_in }
 import ../rules/card { Card, Mark, Shape, Zip }
 import ../rules/geometry { Spot, distance, distance_to_line, encloses }
 import ../rules/outlook { Outlook }
@@ -195,4 +196,71 @@ test "the highest and lowest letters don't touch the lines beside them" {
   [upper, lower] = writing.lines.map(runs => stitches_of(Writing { ..writing, lines: [runs] }))[..]
     else panic("it has two lines")
   expect upper.all(above => lower.all(below => below.y - above.y > 0.17 * height_of(writing)))
+}
+
+// A line as it's seen from the left, without its spaces. A browser sets a piece of type from the
+// right if its first letter is Hebrew or Arabic.
+fn seen_on(runs: [Run]) -> Text {
+  from_the_left(runs.flat_map(run => match run.look(:ink) {
+    :drawn(figures) => letters_in(figures[1].lines, run.setting.height)
+    :typed(text, setting) => {
+      first = text.chars.list().first_where(unicode.is_letter) else 'a'
+      words = unicode.words(text)
+      is_turned = unicode.script(first) is :hebrew | :arabic
+      [
+        Seen {
+          x: setting.center.x,
+          text: (if is_turned { words.reversed() } else { words }).join(""),
+        },
+      ]
+    }
+  }))
+}
+
+// The parts of a paragraph that runs from the right. Each one's words are read from the left.
+const from_right: List<Text> = ["שלום", "سلام", "\u{fb2a}לום"]
+const signs: List<Text> = ["10", "12", "3:45", "67%", "8₪", "9₪", "٢٣", "-", "–", "🎂"]
+
+const from_left: List<Text> = [
+  "TOM AND ANN", "VIELE Grüße TOM", "ROOM 12 – 14", "3 CATS", "Привет 10 8₪", "Łódź",
+]
+
+test "from the right, a paragraph's words and numbers are in order, and so is each phrase within it" (
+  choices: List<u8>,
+) {
+  set_time_limit(4m)
+  var parts: List<Text> = [from_right[0]]
+  for choice in choices[..min(choices.size, 12)].map(n => Int(n)) {
+    word = from_right[choice % from_right.size]
+    match choice % 4 {
+      0 => parts += [word]
+      1 => parts += [word, from_left[choice / 4 % from_left.size], word]
+      else => parts += [signs[choice / 4 % signs.size]]
+    }
+  }
+
+  // Each word, with the part that it's in.
+  var words = List<(Int, Text)>()
+  for i, part in parts { words += unicode.words(part).map(word => (i, Text(word))) }
+  writing = write_on(card_with([wide()]), parts.join(" "))
+  for i, line in lines_of(writing) {
+    count = unicode.words(line).size
+    expect seen_on(writing.lines[i])
+      == words[..count].sorted_by(word => -word.0).map(word => word.1).join("")
+    words.remove_range(0, count)
+  }
+}
+
+test "the stops and brackets round a number go with it, and a paragraph from the left is left alone" {
+  (text, seen) = each(
+    ("א (10 – 12)", "(12–10)א"),
+    ("א 1, 2, 3!", "!3,2,1א"),
+    ("א 10 – 12 TOM", "TOM12–10א"),
+    ("א (TOM, ANN!)", "(TOM,ANN!)א"),
+    ("א -5 10-12", "10-12-5א"),
+    ("A א 1, 2, 3!", "Aא1,2,3!"),
+  )
+  var card = Card.blank()
+  card.remove_sheet(1)
+  expect write_on(card, text).lines.map(runs => seen_on(runs)) == [seen]
 }
