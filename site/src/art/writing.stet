@@ -5,6 +5,7 @@ import ../rules/fitting { Character, Line, Measures, fitted }
 import ../rules/geometry { Point, divided, point }
 import ../rules/room { Room }
 import ../rules/supplies { Thread }
+import ./direction { Flow, flows_of, has_letter, turned }
 import ./lettering { Setting, letter_for, letter_gap, letter_height, space_width, width_of }
 import ./marks { Look, look_of_phrase }
 
@@ -14,14 +15,15 @@ const half_type_height = 7.8
 const line_gap = 0.5
 const closest_lines = 13.7
 
-// Words that follow each other on a line, and are all typed or all embroidered.
-pub data Run { text: Text, is_typed: Bool, setting: Setting }
+// Words that follow each other on a line, and are typed or embroidered in one piece. `text` is as
+// it's read, and `shown` as it's handed to the needle or the browser.
+pub data Run { text: Text, shown: Text, is_typed: Bool, setting: Setting }
 
 // Each line's runs are in the order that they're read in.
 pub data Writing { lines: List<List<Run>>, fits: Bool }
 
 // One character, and how it's written.
-data Sign { text: Text, is_typed: Bool, is_right_to_left: Bool, place: Character }
+data Sign { text: Text, is_typed: Bool, flow: Flow, place: Character }
 
 pub fn written(text: Str, room: Room) -> Writing {
   require not unicode.trim(text).is_empty()
@@ -46,8 +48,9 @@ fn hundredths(length: F64) -> Int { (length * 100.0 / letter_height).round().to_
 fn signs_of(text: Str) -> List<Sign> {
   var signs = List<Sign>(), pen = 0.0, breaks = 0
   for paragraph in unicode.split_where(text, c => c is '\n' | '\u{2028}' | '\u{2029}') {
-    is_right_to_left = reads_right_to_left(paragraph)
-    for word in unicode.words(paragraph) {
+    words = unicode.words(paragraph)
+    for position, flow in flows_of(words) {
+      word = words[position]
       characters = unicode.graphemes(word).list()
       letters = characters.filter_map(character => letter_for(character))
       is_typed = letters.size < characters.size
@@ -67,7 +70,7 @@ fn signs_of(text: Str) -> List<Sign> {
           splits: if i == 0 { 0 } else { word_width },
         }
 
-        signs.push(Sign { text: character, is_typed, is_right_to_left, place })
+        signs.push(Sign { text: character, is_typed, flow, place })
         pen += widths[i] + gap
         breaks = 0
       }
@@ -79,11 +82,6 @@ fn signs_of(text: Str) -> List<Sign> {
   }
 
   signs
-}
-
-// This goes by the first letter. These are the blocks for Hebrew, Arabic and their neighbors.
-fn reads_right_to_left(paragraph: Str) -> Bool {
-  paragraph.chars.list().first_where(unicode.is_letter) is some('\u{590}'..='\u{8ff}')
 }
 
 // A generous guess. Type that turns out wider in some browser is made smaller there.
@@ -121,26 +119,50 @@ fn reach_of(signs: [Sign]) -> (F64, F64) {
   (top, bottom)
 }
 
-// Typed words that follow each other make one run, so that the browser can put them in order.
 fn runs_of(signs: [Sign], line: Line, height: F64, drop: F64) -> List<Run> {
   center =
     point(F64(line.span.left + line.span.right) / 2.0, F64(line.row * row_height) + drop * height)
   scale = height / 100.0
-  onward = point(if signs[0].is_right_to_left { -scale } else { scale }, 0.0)
+  onward = point(if signs[0].flow == :from_left { scale } else { -scale }, 0.0)
   var runs = List<Run>(), from = 0
   for to in 1..=signs.size {
-    if to < signs.size and signs[to].is_typed == signs[from].is_typed { continue }
+    if to < signs.size and goes_on(signs[from..to], signs[to]) { continue }
     setting = Setting {
-      center: center + onward * (middle_of(signs[from..to]) - middle_of(signs)),
+      center: center + onward * (place_of(signs, from, to) - middle_of(signs)),
       width: scale * F64(signs[to - 1].place.right - signs[from].place.left),
       height,
     }
 
-    runs.push(Run { text: text_of(signs[from..to]), is_typed: signs[from].is_typed, setting })
+    text = text_of(signs[from..to])
+    shown = if is_lone_word(signs[from..to]) { turned(text) } else { text }
+    runs.push(Run { text, shown, is_typed: signs[from].is_typed, setting })
     from = to
   }
 
   runs
+}
+
+// Typed words that follow each other make one run, so that the browser can put them in order.
+fn goes_on(run: [Sign], next: Sign) -> Bool {
+  next.is_typed == run[0].is_typed
+    and next.flow == run[0].flow
+    and (next.place.splits > 0 or not is_lone_word(run))
+}
+
+// Stitches go from the left, and so does type that has no Hebrew or Arabic letter. So for such
+// words to follow from the right, each has to be a run.
+fn is_lone_word(run: [Sign]) -> Bool {
+  run[0].flow == :from_right and not run.any(sign => has_letter(sign.text))
+}
+
+// How far along its line a run's middle is. The runs of an inset go backward within it.
+fn place_of(signs: [Sign], from: Int, to: Int) -> F64 {
+  middle = middle_of(signs[from..to])
+  if signs[from].flow != :inset { return middle }
+  var first = from, end = to
+  while first > 0 and signs[first - 1].flow == :inset { first -= 1 }
+  while end < signs.size and signs[end].flow == :inset { end += 1 }
+  2.0 * middle_of(signs[first..end]) - middle
 }
 
 fn middle_of(signs: [Sign]) -> F64 {
@@ -158,7 +180,7 @@ fn text_of(signs: [Sign]) -> Text {
 }
 
 pub fn Run.look(self, thread: Thread) -> Look {
-  if @is_typed { :typed(@text, @setting) } else { look_of_phrase(@text, @setting, thread) }
+  if @is_typed { :typed(@shown, @setting) } else { look_of_phrase(@shown, @setting, thread) }
 }
 
 // Points along the top and the foot of each line, about one letter apart.
