@@ -61,7 +61,11 @@ fn is_stop(character: Char) -> Bool { `.,:;…!?'‘’"“”–—()`.contains
 fn mirrored(stops: Str) -> Text {
   var text = ""
   for stop in reverse stops.chars.list() {
-    text.push_char(match stop { '(' => ')'; ')' => '('; else => stop })
+    text.push_char(match stop {
+      '(' => ')'
+      ')' => '('
+      else => stop
+    })
   }
 
   text
