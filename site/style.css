@@ -12,6 +12,9 @@
 /* The page is a cutting mat. */
 html { background: var(--mat) }
 
+/* A message that's found can bring a scroll bar, which mustn't move the card. */
+html:has(.gift) { scrollbar-gutter: stable }
+
 body {
   min-height: 100dvh;
   margin: 0;

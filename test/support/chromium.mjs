@@ -34,6 +34,7 @@ function connect(browser) {
 }
 
 function tab_for(send, site) {
+  let visits = 0;
   const tab = {
     send,
 
@@ -45,8 +46,13 @@ function tab_for(send, site) {
       return answer.result.value;
     },
 
-    async until(code, ...args) {
-      while (!(await tab.run(code, ...args))) await sleep(30);
+    async until(code) {
+      const deadline = Date.now() + 30_000;
+      while (!(await tab.run(code))) {
+        const page = await tab.run(() => document.body?.innerText);
+        if (Date.now() > deadline) throw new Error(`It never held that ${code}. The page shows: ${page}`);
+        await sleep(30);
+      }
     },
 
     drawn: () => tab.run(() => new Promise(done => requestAnimationFrame(() => setTimeout(done)))),
@@ -54,9 +60,9 @@ function tab_for(send, site) {
     resize: (width, height) =>
       send("Emulation.setDeviceMetricsOverride", { width, height, deviceScaleFactor: 1, mobile: false }),
 
+    // A new query makes the page load afresh.
     async visit(fragment = "") {
-      await send("Page.navigate", { url: "about:blank" });
-      await send("Page.navigate", { url: site + fragment });
+      await send("Page.navigate", { url: `${site}?${++visits}${fragment}` });
       await tab.until(() => !!document.querySelector(".surface"));
       await tab.drawn();
     },
@@ -120,10 +126,10 @@ export async function in_chromium(steps) {
     [...flags, `--user-data-dir=${profile}`],
     { stdio: ["ignore", "ignore", "ignore", "pipe", "pipe"] },
   );
-  const closed = once(browser, "close");
+  const closed = once(browser, "exit");
   const too_long = sleep(240_000, null, { ref: false }).then(() => { throw new Error("It took too long."); });
+  const send = connect(browser);
   try {
-    const send = connect(browser);
     const start = async () => {
       const { targetId } = await send("Target.createTarget", { url: "about:blank" });
       const { sessionId } = await send("Target.attachToTarget", { targetId, flatten: true });
@@ -132,8 +138,9 @@ export async function in_chromium(steps) {
     };
     await Promise.race([start(), too_long]);
   } finally {
-    browser.kill();
-    await closed;
+    send("Browser.close");
+    await Promise.race([closed, sleep(5000, null, { ref: false })]);
+    browser.kill("SIGKILL");
     server.close();
     await rm(profile, { recursive: true, force: true, maxRetries: 5 });
   }
