@@ -3,14 +3,17 @@
 import assert from "node:assert/strict";
 import { in_chromium } from "./support/chromium.mjs";
 
-// Shows each draft in turn, and then chooses some text. Choosing none gives the drafts up.
-async function compose(tab, drafts, chosen) {
-  for (const text of chosen ? drafts : [...drafts, ""]) {
+async function show_drafts(tab, drafts) {
+  for (const text of drafts) {
     await tab.send("Input.imeSetComposition", { text, selectionStart: text.length, selectionEnd: text.length });
     await tab.drawn();
   }
+}
 
-  if (chosen) await tab.type(chosen);
+// Choosing no text gives the drafts up.
+async function compose(tab, drafts, chosen) {
+  await show_drafts(tab, drafts);
+  await (chosen ? tab.type(chosen) : show_drafts(tab, [""]));
 }
 
 const letter_by_letter = word => [...word].map((_, i) => word.slice(0, i + 1));
@@ -36,6 +39,10 @@ async function expect_saved_and_sent(tab, message) {
   await tab.click("Message");
   assert.equal(await in_box(tab), message);
   await tab.visit(link);
+  await expect_sent(tab, message);
+}
+
+async function expect_sent(tab, message) {
   await tab.click("Open it for me");
   await tab.until(() => !!document.querySelector(".transcript"));
   assert.equal(await tab.run(() => document.querySelector(".transcript").textContent), message);
@@ -54,6 +61,73 @@ async function only_the_chosen_word_counts(tab) {
   }
 }
 
+const select = (tab, from, to) =>
+  tab.run((from, to) => document.querySelector("#message").setSelectionRange(from, to), from, to);
+
+// Drafts that are longer than what's chosen, as long, and shorter.
+const words = [
+  [["s", "sheng ri", "sheng ri kuai le"], "生日快乐"],
+  [["ㅎ", "하", "한"], "한"],
+  [["´"], "é"],
+  [["t", "th"], "thanks"],
+];
+
+// Whatever is typed and wherever, the card is as if the chosen text had been pasted, or else as it was.
+async function drafts_leave_no_trace(tab) {
+  await tab.write_card(" ");
+  for (const [drafts, word] of words) {
+    for (const [place, selected] of [["end", 0], ["middle", 0], ["middle", 1]]) {
+      for (const [chosen, total] of [[word, 300], [word, 301], ["", 300]]) {
+        const size = total - word.length + selected;
+        if (size > 300) continue;
+        const before = "好 ".repeat(150).slice(0, size), at = place == "end" ? size : 10;
+        const is_taken = chosen != "" && total <= 300;
+        const what = `${drafts} and "${chosen}" for ${total}, over ${selected} at the ${place}`;
+
+        // A notice isn't repeated while it shows.
+        if (total > 300) {
+          await tab.visit();
+          await tab.click("Message");
+        }
+
+        await select(tab, 0, 300);
+        await tab.type(before);
+        const link = await tab.link();
+        await watch_notices(tab);
+        await select(tab, at, at + selected);
+        await compose(tab, drafts, chosen);
+        const after = is_taken ? before.slice(0, at) + chosen + before.slice(at + selected) : before;
+        assert.equal(await in_box(tab), after, `The box is wrong after ${what}.`);
+        assert.equal(await tab.link() != link, is_taken, `The link is wrong after ${what}.`);
+        assert.deepEqual(await counts_refused(tab), total > 300 ? [301] : [], `Wrong notices after ${what}.`);
+        const caret = await tab.run(() => document.querySelector("#message").selectionStart);
+        assert.equal(caret, at + (is_taken ? chosen.length : 0), `The caret is wrong after ${what}.`);
+      }
+    }
+  }
+}
+
+// Korean leaves its last syllable as a draft, and a phone's keyboard its last word.
+async function leaving_the_box_keeps_a_draft(tab) {
+  await tab.write_card("사");
+  await show_drafts(tab, ["ㄹ", "라", "랑"]);
+  await tab.click("Preview");
+  await tab.until(() => !!document.querySelector(".gift"));
+  await expect_sent(tab, "사랑");
+}
+
+// A phone's keyboard makes a draft of the word at the caret.
+async function a_word_that_is_taken_up_again_can_be_deleted(tab) {
+  await tab.write_card("Hi Mum");
+  const draft = { text: "Mu", selectionStart: 2, selectionEnd: 2 };
+  await tab.send("Input.imeSetComposition", { ...draft, replacementStart: 3, replacementEnd: 6 });
+  await compose(tab, ["M"], "");
+  await expect_saved_and_sent(tab, "Hi ");
+}
+
 await in_chromium(async tab => {
   await only_the_chosen_word_counts(tab);
+  await drafts_leave_no_trace(tab);
+  await leaving_the_box_keeps_a_draft(tab);
+  await a_word_that_is_taken_up_again_can_be_deleted(tab);
 });
