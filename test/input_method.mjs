@@ -83,13 +83,6 @@ async function drafts_leave_no_trace(tab) {
         const before = "好 ".repeat(150).slice(0, size), at = place == "end" ? size : 10;
         const is_taken = chosen != "" && total <= 300;
         const what = `${drafts} and "${chosen}" for ${total}, over ${selected} at the ${place}`;
-
-        // A notice isn't repeated while it shows.
-        if (total > 300) {
-          await tab.visit();
-          await tab.click("Message");
-        }
-
         await select(tab, 0, 300);
         await tab.type(before);
         const link = await tab.link();
@@ -102,6 +95,13 @@ async function drafts_leave_no_trace(tab) {
         assert.deepEqual(await counts_refused(tab), total > 300 ? [301] : [], `Wrong notices after ${what}.`);
         const caret = await tab.run(() => document.querySelector("#message").selectionStart);
         assert.equal(caret, at + (is_taken ? chosen.length : 0), `The caret is wrong after ${what}.`);
+
+        // The notice would still show in the next round.
+        if (total > 300) {
+          await tab.visit();
+          await tab.click("Message");
+          assert.equal(await in_box(tab), before, `The saved card is wrong after ${what}.`);
+        }
       }
     }
   }
@@ -116,13 +116,44 @@ async function leaving_the_box_keeps_a_draft(tab) {
   await expect_sent(tab, "사랑");
 }
 
-// A phone's keyboard makes a draft of the word at the caret.
+// Plays events that Chromium's emulation can't cause. Each has its type, what the box then holds, and
+// its other fields.
+async function play(tab, events) {
+  for (const event of events) {
+    await tab.run((type, value, fields) => {
+      const box = document.querySelector("#message");
+      if (value != null) box.value = value;
+      box.dispatchEvent(new (type == "input" ? InputEvent : CompositionEvent)(type, { bubbles: true, ...fields }));
+    }, ...event);
+    await tab.drawn();
+  }
+}
+
+// A phone's keyboard makes a draft of the word at the caret, without selecting it.
 async function a_word_that_is_taken_up_again_can_be_deleted(tab) {
   await tab.write_card("Hi Mum");
-  const draft = { text: "Mu", selectionStart: 2, selectionEnd: 2 };
-  await tab.send("Input.imeSetComposition", { ...draft, replacementStart: 3, replacementEnd: 6 });
-  await compose(tab, ["M"], "");
+  await play(tab, [
+    ["compositionstart"],
+    ["input", "Hi M", { isComposing: true }],
+    ["input", "Hi ", { isComposing: true }],
+    ["compositionend"],
+  ]);
   await expect_saved_and_sent(tab, "Hi ");
+}
+
+// Some browsers report the chosen text after the composition has ended.
+async function a_late_input_is_refused_once(tab) {
+  const before = "好".repeat(297);
+  await tab.write_card(before);
+  await watch_notices(tab);
+  await play(tab, [
+    ["compositionstart"],
+    ["input", `${before}she`, { isComposing: true }],
+    ["compositionend", `${before}生日快乐`, { data: "生日快乐" }],
+    ["input", `${before}生日快乐`],
+  ]);
+  assert.deepEqual(await counts_refused(tab), [301]);
+  await expect_saved_and_sent(tab, before);
 }
 
 await in_chromium(async tab => {
@@ -130,4 +161,5 @@ await in_chromium(async tab => {
   await drafts_leave_no_trace(tab);
   await leaving_the_box_keeps_a_draft(tab);
   await a_word_that_is_taken_up_again_can_be_deleted(tab);
+  await a_late_input_is_refused_once(tab);
 });

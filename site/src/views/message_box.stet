@@ -7,12 +7,26 @@ import ../state/typing
 import ../state/work
 
 pub view MessageBox() {
+  // What's in the box while an input method is composing. The card gets only what's finally chosen.
+  var draft: Text? = none
+  var is_over_selection = false
   live bottom = desk.card.sheets.size - 1
 
   task show_bottom_sheet {
     restart on @bottom, desk.pile.lifted
 
     desk.lift(@bottom)
+  }
+
+  fn take_input(typed: Text, is_composing: Bool) {
+    @draft = if is_composing { typed } else { none }
+    if not is_composing { write(typed) }
+  }
+
+  // The browser doesn't bring back a selection that a draft replaced, even if that's given up.
+  fn end_draft(typed: Text, chosen: Str) {
+    @draft = none
+    if chosen.is_empty() and @is_over_selection { return_caret(typed) } else { write(typed) }
   }
 
   <div class="message-box">
@@ -24,8 +38,10 @@ pub view MessageBox() {
       dir="auto"
       rows="5"
       autofocus
-      value={typing.text}
-      on.input={write(value)}
+      value={@draft else typing.text}
+      on.input={take_input(value, event.is_composing)}
+      on.compositionstart={@is_over_selection = event.selection is some((from, to)) and from < to}
+      on.compositionend={end_draft(value, event.text)}
       on.keydown={press(event)}
       on.focus={work.stop_typing()}
     ></textarea>
@@ -33,9 +49,12 @@ pub view MessageBox() {
   </div>
 }
 
-// Putting the old text back would send the caret to its end, so it's returned to where they differ.
 fn write(typed: Text) {
-  if typing.write(typed) { return }
+  if not typing.write(typed) { return_caret(typed) }
+}
+
+// Putting the old text back would send the caret to its end, so it's returned to where they differ.
+fn return_caret(typed: Text) {
   var same = 0
   while same < min(typed.size, typing.text.size) and typed[same] == typing.text[same] { same += 1 }
   Window.place_caret("message", typing.text.first_bytes(same))
