@@ -1,7 +1,7 @@
 import test_tabs { css, open_tab, wait }
-import ./gestures { open_calm, tap_slider }
-import ./reading { attribute_of, percent_open, points_in, teeth_of }
 import ./rules/geometry { distance, toward }
+import ./support/gestures { open_calm, tap_slider }
+import ./support/reading { attribute_of, percent_open, points_in, teeth_of }
 
 with test_tabs
 

@@ -1,12 +1,12 @@
 // Cards as earlier builds wrote them. The sample is from before there was a Message tool.
 import json
 import test_tabs { BrowserTab, css }
-import ./gestures { dear_nan, open_calm, tap_slider }
-import ./reading {
-  attribute_of, marks_on, message_lines, opening_of, points_in, slider_of, teeth_of, words_on,
-}
 import ./rules/geometry { distance, encloses }
 import ./rules/link
+import ./support/gestures { dear_nan, open_calm, tap_slider }
+import ./support/reading {
+  attribute_of, marks_on, message_lines, opening_of, points_in, slider_of, teeth_of, words_on,
+}
 
 with test_tabs
 

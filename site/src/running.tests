@@ -1,13 +1,13 @@
 // "Open it for me", on the friend's screen.
 import test_tabs { BrowserTab, css, open_blank_tab, open_tab, wait }
 import ./art/sample { sample_card }
-import ./gestures {
+import ./rules/geometry { point }
+import ./rules/link
+import ./support/gestures {
   draw, loved, open_blank_card, move_to, open_calm, open_phone, press_at, pull_to, sample_link,
   write,
 }
-import ./reading { percents_open, slider_of, teeth_of }
-import ./rules/geometry { point }
-import ./rules/link
+import ./support/reading { percents_open, slider_of, teeth_of }
 
 with test_tabs
 

@@ -1,11 +1,11 @@
 // The rule about lower sliders, while the cloth above is moving. These go by what's drawn.
 import test_tabs { BrowserTab, css, open_tab, wait }
-import ./gestures { drag, move_to, press_at }
-import ./reading { attribute_of, opening_of, percent_open, slider_of }
 import ./rules/card { Card, Sheet, Zip }
 import ./rules/geometry { Point, encloses, point }
 import ./rules/link
-import ./rules/strokes { straight }
+import ./support/gestures { drag, move_to, press_at }
+import ./support/reading { attribute_of, opening_of, percent_open, slider_of }
+import ./support/strokes { straight }
 
 with test_tabs
 

@@ -1,7 +1,7 @@
 // The friend's screen, in small windows. A page test's scroll bars take up no room, so
 // test/windows.mjs has the rest.
 import test_tabs { BrowserTab, becomes_true, css }
-import ./gestures { open_calm, sample_link }
+import ./support/gestures { open_calm, sample_link }
 
 with test_tabs
 

@@ -1,10 +1,10 @@
 // These go by the stitches that are drawn, and not by the room that they were fitted to.
-import ../reading { Seen, from_the_left, letters_in }
 import ../rules/card { Card, Mark, Shape, Zip }
 import ../rules/geometry { Spot, distance, distance_to_line, encloses }
 import ../rules/outlook { Outlook }
-import ../rules/strokes { sewn, straight, track_of }
 import ../rules/track { Track }
+import ../support/recognizing { Seen, from_the_left, letters_in }
+import ../support/strokes { sewn, straight, track_of }
 import ./marks { look_of }
 import ./obstacles { room_among }
 import ./outline { outline }

@@ -1,5 +1,5 @@
+import ../support/strokes { scribble, straight }
 import ./easing { eased }
-import ./strokes { scribble, straight }
 
 fn across(y: F64) -> Zip { Zip { track: straight(100.0, y, 800.0, y), tape: :gold } }
 

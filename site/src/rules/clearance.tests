@@ -1,5 +1,5 @@
+import ../support/strokes { arc, scribble, sewn, straight, through, track_of, wave }
 import ./easing { eased }
-import ./strokes { arc, scribble, sewn, straight, through, track_of, wave }
 
 test "a track that has room is left whole" {
   wavy = track_of(wave(60.0, 300.0))

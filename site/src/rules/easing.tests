@@ -1,5 +1,5 @@
+import ../support/strokes { arc, scribble, through, wave }
 import ./geometry { distance_to_line, point }
-import ./strokes { arc, scribble, through, wave }
 
 fn spine_of(stroke: [Point]) -> List<Point> { (eased(stroke) else panic("it's a tap")).spine() }
 

@@ -1,6 +1,6 @@
+import ../support/strokes { through }
 import ./geometry { Point }
 import ./pile { Pile }
-import ./strokes { through }
 
 // Each letter and space is a square, and lines touch.
 fn squares(text: Str) -> Measures {

@@ -1,5 +1,5 @@
+import ../support/strokes { arc, straight, track_of }
 import ./geometry { point }
-import ./strokes { arc, straight, track_of }
 
 const first = Slider { sheet: 0, zipper: 0 }
 

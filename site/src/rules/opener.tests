@@ -1,5 +1,5 @@
+import ../support/strokes { nested_from, straight }
 import ./outlook { Outlook }
-import ./strokes { nested_from, straight }
 import ./track { Track }
 
 const frame = 20

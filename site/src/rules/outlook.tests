@@ -1,7 +1,7 @@
+import ../support/strokes { nested_from, sewn, straight, through, track_of }
 import ./clearance { fitted }
 import ./geometry { Spot, distance_to_line, encloses }
 import ./grip { slider_near }
-import ./strokes { nested_from, sewn, straight, through, track_of }
 import ./track { Heading, Turn }
 
 fn outer() -> List<Track> { [straight(130.0, 340.0, 830.0, 340.0)] }

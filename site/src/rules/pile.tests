@@ -1,5 +1,5 @@
+import ../support/strokes { straight }
 import ./geometry { point }
-import ./strokes { straight }
 
 const outer = Slider { sheet: 0, zipper: 0 }
 const inner = Slider { sheet: 1, zipper: 0 }

@@ -1,6 +1,6 @@
+import ../support/strokes { sewn, straight, through }
 import ./geometry { distance, distance_to_line, encloses }
 import ./outlook { Outlook }
-import ./strokes { sewn, straight, through }
 import ./track { Track }
 
 fn room_under(sheets: [List<Track>], obstacles: [List<Point>] = []) -> Room {

@@ -1,5 +1,5 @@
+import ../support/strokes { arc, sewn, straight, track_of, wave }
 import ./geometry { Spot, distance }
-import ./strokes { arc, sewn, straight, track_of, wave }
 import ./track { Heading, Turn }
 
 fn reaches_at_middle(seam: Seam) -> (F64, F64) {

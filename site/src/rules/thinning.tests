@@ -1,5 +1,5 @@
+import ../support/strokes { scribble, through, wave }
 import ./geometry { distance_to_line, point, resampled }
-import ./strokes { scribble, through, wave }
 
 test "a stroke keeps its corners, and loses the points between them" {
   stroke = resampled(through([(100.0, 100.0), (400.0, 100.0), (400.0, 400.0)]), 5.0)

@@ -1,6 +1,6 @@
+import ../support/strokes { sewn, straight }
 import ./geometry { Spot, distance, point }
 import ./seam { seams_of }
-import ./strokes { sewn, straight }
 import ./track { Track, Turn, Turns }
 
 fn pulled(seams: [Seam], fraction: F64) -> List<Zipper> {

@@ -1,6 +1,6 @@
+import ../support/strokes { arc, sewn, straight, track_of, wave }
 import ./geometry { distance }
 import ./seam { seams_of }
-import ./strokes { arc, sewn, straight, track_of, wave }
 import ./track { Track }
 
 fn laid(track: Track) -> Zipper { Zipper(seams_of([track])[0]) }

@@ -1,9 +1,11 @@
 // Telling a tap from a drag or a stroke.
 import math { tau }
 import test_tabs { BrowserTab }
-import ../gestures { open_phone, pull_to, sample_link, touch }
-import ../reading { attribute_of, percent_open, percents_open, points_in, slider_of, zippers_in }
 import ../rules/geometry { Point, point, toward }
+import ../support/gestures { open_phone, pull_to, sample_link, touch }
+import ../support/reading {
+  attribute_of, percent_open, percents_open, points_in, slider_of, zippers_in,
+}
 
 with test_tabs
 

@@ -1,9 +1,9 @@
 import test_tabs { BrowserTab, css, wait }
-import ../gestures { draw, move_to, open_calm, press_at, surface, tap_slider }
-import ../reading {
+import ../rules/geometry { point }
+import ../support/gestures { draw, move_to, open_calm, press_at, surface, tap_slider }
+import ../support/reading {
   attribute_of, marks_on, percent_open, place_of, points_in, sheets_drawn, words_on, zippers_in,
 }
-import ../rules/geometry { point }
 
 with test_tabs
 

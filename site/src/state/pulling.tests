@@ -1,9 +1,9 @@
 import test_tabs { css, open_tab, wait }
-import ../gestures { move_to, open_calm, press_at, pull_to, surface, tap_slider }
-import ../reading {
+import ../rules/geometry { encloses, point }
+import ../support/gestures { move_to, open_calm, press_at, pull_to, surface, tap_slider }
+import ../support/reading {
   attribute_of, opening_of, percent_open, points_in, sheets_drawn, slider_of, teeth_of,
 }
-import ../rules/geometry { encloses, point }
 
 with test_tabs
 

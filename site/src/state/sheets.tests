@@ -1,7 +1,9 @@
 import test_tabs { BrowserTab, css, wait }
-import ../gestures { draw, loved, open_blank_card, open_calm, tap_slider }
-import ../reading { attribute_of, message_lines, percent_open, points_in, words_on, zippers_in }
 import ../rules/geometry { encloses, point }
+import ../support/gestures { draw, loved, open_blank_card, open_calm, tap_slider }
+import ../support/reading {
+  attribute_of, message_lines, percent_open, points_in, words_on, zippers_in,
+}
 
 with test_tabs
 

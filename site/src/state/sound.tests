@@ -1,6 +1,6 @@
 import test_tabs { wait }
-import ../gestures { open_calm, surface, tap_slider }
-import ../reading { teeth_of }
+import ../support/gestures { open_calm, surface, tap_slider }
+import ../support/reading { teeth_of }
 
 // This stays asleep the first time that it's woken, as a phone's does under the first finger.
 type PhoneSpeaker { wakings: Int = 0 }

@@ -1,6 +1,6 @@
 import test_tabs { BrowserTab, css, wait }
-import ../gestures { draw, greeting, open_blank_card, open_calm, open_written }
-import ../reading { attribute_of, message_lines, message_stitches, sheets_drawn }
+import ../support/gestures { draw, greeting, open_blank_card, open_calm, open_written }
+import ../support/reading { attribute_of, message_lines, message_stitches, sheets_drawn }
 
 with test_tabs
 

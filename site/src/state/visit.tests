@@ -1,8 +1,8 @@
 import codec
 import test_tabs { BrowserTab, css, wait }
 import ../art/sample { sample_card }
-import ../gestures { draw, loved, open_blank_card, open_calm, tap_slider }
-import ../reading { percent_open, sheets_drawn, teeth_of, words_on, zippers_in }
+import ../support/gestures { draw, loved, open_blank_card, open_calm, tap_slider }
+import ../support/reading { percent_open, sheets_drawn, teeth_of, words_on, zippers_in }
 
 with test_tabs
 

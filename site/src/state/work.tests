@@ -1,7 +1,7 @@
 import json
 import test_tabs { wait }
-import ../gestures { draw, open_blank_card, open_calm }
-import ../reading { teeth_of, words_on, zippers_in }
+import ../support/gestures { draw, open_blank_card, open_calm }
+import ../support/reading { teeth_of, words_on, zippers_in }
 
 with test_tabs
 

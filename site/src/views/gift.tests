@@ -1,10 +1,11 @@
 // A friend who reads a card's message.
 import test_tabs { BrowserTab, css, wait }
-import ../gestures {
+import ../rules/geometry { encloses, point }
+import ../support/gestures {
   dear_nan, draw, greeting, open_blank_card, open_calm, open_written, pull_to, tap_slider, write,
 }
-import ../reading { attribute_of, line_from_the_left, message_lines, message_stitches, opening_of }
-import ../rules/geometry { encloses, point }
+import ../support/reading { attribute_of, message_lines, message_stitches, opening_of }
+import ../support/recognizing { line_from_the_left }
 
 with test_tabs
 

@@ -1,9 +1,9 @@
 // Strokes for the tests to draw.
 import math { tau }
-import ./clearance { fitted }
-import ./easing { eased }
-import ./geometry { Point, point, toward }
-import ./track { Track }
+import ../rules/clearance { fitted }
+import ../rules/easing { eased }
+import ../rules/geometry { Point, point, toward }
+import ../rules/track { Track }
 
 pub fn through(corners: [(F64, F64)]) -> List<Point> { corners.map(((x, y)) => point(x, y)) }
 

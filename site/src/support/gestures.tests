@@ -1,10 +1,10 @@
 // The things that a person does on the card, for the page tests.
 import test_tabs { BrowserTab, css, open_blank_tab, wait }
-import ./art/sample { sample_card }
+import ../art/sample { sample_card }
+import ../rules/geometry { Point, card_width }
+import ../rules/link
 import ./reading { slider_of }
-import ./rules/geometry { Point, card_width }
-import ./rules/link
-import ./rules/strokes { through }
+import ./strokes { through }
 
 // The cloth doesn't swing for someone who has asked for less motion, which saves a test many
 // frames.
