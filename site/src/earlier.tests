@@ -3,10 +3,11 @@ import json
 import test_tabs { BrowserTab, css }
 import ./rules/geometry { distance, encloses }
 import ./rules/link
-import ./support/gestures { dear_nan, open_calm, tap_slider }
+import ./support/gestures { open_calm, tap_slider }
 import ./support/reading {
-  attribute_of, marks_on, message_lines, opening_of, points_in, slider_of, teeth_of, words_on,
+  captions, marks_on, message_lines, opening_of, slider_of, stitches_in, teeth_of, words_on,
 }
+import ./support/texts { dear_nan }
 
 with test_tabs
 
@@ -27,7 +28,7 @@ fn open_from(source: Source) -> BrowserTab {
       tab = open_calm()
       tab.store(:unsent, "card", saved)
       tab.reload()
-      expect tab.texts(css(".sheet-row small")) == ["1 zipper", "1 zipper", "1 zipper", "0 zippers"]
+      expect captions(tab) == ["1 zipper", "1 zipper", "1 zipper", "0 zippers"]
       tab.click("Preview")
       tab
     }
@@ -77,7 +78,7 @@ test "Words that were sent in ordinary type are embroidered, and every letter st
   tap_slider(tab, 1)
   expect words_on(tab, 2) == [phrase] and tab.count(css(".typed")) == 0
   expect tab.texts(css(".hint")) == ["You found it! {phrase}"]
-  stitches = points_in(attribute_of(tab, ".sheet-2 .mark path:nth-of-type(2)", "d"))
+  stitches = stitches_in(tab, ".sheet-2 .mark")
   (opening, slider, across) =
     (opening_of(tab, 1), slider_of(tab, 1), stitches.map(at => at.x).sorted())
   expect stitches.all(at => encloses(opening, at) and distance(at, slider) > 28.0)

@@ -4,17 +4,16 @@ import ./art/sample { sample_card }
 import ./rules/geometry { point }
 import ./rules/link
 import ./support/gestures {
-  draw, loved, open_blank_card, move_to, open_calm, open_phone, press_at, pull_to, sample_link,
-  write,
+  draw, open_blank_card, move_to, open_calm, open_phone, press_at, pull_to, sample_link, write,
 }
-import ./support/reading { percents_open, slider_of, teeth_of }
+import ./support/layout { card_and_buttons, expect_fit }
+import ./support/reading { hint, percents_open, slider_of, teeth_of }
+import ./support/texts { loved }
 
 with test_tabs
 
 const button = "Open it for me"
 const first_slider = "Zipper 1 in sheet 1"
-
-fn hint(tab: BrowserTab) -> Text { tab.texts(css(".hint, .transcript")).join(" ") }
 
 // Starts a run and watches it to its end, while no slider may go back and no two may move at once.
 // Returns each slider that ran, counted from 0, with the hint that showed just before it did.
@@ -257,17 +256,12 @@ test "every button is in view on a phone, and nothing shifts during a run or aft
   set_time_limit(3m)
   (width, height) = each((360, 740), (740, 360))
   tab = open_phone(width, height, sample_link())
-  parts = css("header > :is(button, a), .cloth-card")
-  boxes = tab.bounding_boxes(parts)
-  expect boxes.size == 5
-  for box in boxes {
-    expect box.x >= 0.0 and box.x + box.width <= F64(width)
-    expect box.y >= 0.0 and box.y + box.height <= F64(height)
-  }
-
+  expect_fit(tab, width, height)
+  boxes = tab.bounding_boxes(card_and_buttons())
   tab.tap(button)
-  expect tab.is_visible("Stop") and tab.bounding_boxes(parts) == boxes
+  expect tab.is_visible("Stop") and tab.bounding_boxes(card_and_buttons()) == boxes
   wait(2100ms)
   expect_sample_is_open(tab)
-  expect tab.bounding_boxes(parts) == boxes and not tab.overflows_horizontally(css("html"))
+  expect tab.bounding_boxes(card_and_buttons()) == boxes
+    and not tab.overflows_horizontally(css("html"))
 }

@@ -6,10 +6,10 @@ import ./rules/link
 import ./support/gestures { drag, move_to, press_at }
 import ./support/reading { attribute_of, opening_of, percent_open, slider_of }
 import ./support/strokes { straight }
+import ./support/texts { blocked }
 
 with test_tabs
 
-const blocked = "The cloth above is in the way. Open it further, if it will go."
 const outer = "Zipper 1 in sheet 1"
 const inner = "Zipper 1 in sheet 2"
 const frame = 40ms

@@ -5,11 +5,11 @@ import ../rules/outlook { Outlook }
 import ../rules/track { Track }
 import ../support/recognizing { Seen, from_the_left, letters_in }
 import ../support/strokes { sewn, straight, track_of }
+import ../support/texts { greeting }
 import ./marks { look_of }
 import ./obstacles { room_among }
 import ./outline { outline }
 
-const greeting = "Happy 60th birthday, with all our love from Zoë and Tom"
 const middle = Spot { x: 480, y: 380 }
 
 fn wide() -> Track { straight(100.0, 360.0, 860.0, 360.0) }

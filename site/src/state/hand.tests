@@ -3,9 +3,7 @@ import math { tau }
 import test_tabs { BrowserTab }
 import ../rules/geometry { Point, point, toward }
 import ../support/gestures { open_phone, pull_to, sample_link, touch }
-import ../support/reading {
-  attribute_of, percent_open, percents_open, points_in, slider_of, zippers_in,
-}
+import ../support/reading { percent_open, percents_open, slider_of, stitches_in, zippers_in }
 
 with test_tabs
 
@@ -98,6 +96,6 @@ test "a stroke keeps the part that was drawn while it could still have been a ta
   tab = open_silent(360, 740, "/")
   for step in ["New", "Blank card", "Yarn"] { tab.click(step) }
   touch(tab, point(480.0, 360.0), [point(0.0, -7.0), point(40.0, -7.0)])
-  yarn = points_in(attribute_of(tab, ".sheet-1 .mark path:nth-of-type(2)", "d"))
+  yarn = stitches_in(tab, ".sheet-1 .mark")
   expect yarn[0] == point(480.0, 360.0) and yarn.all(at => at.x < 495.0 or at.y < 343.0)
 }

@@ -2,7 +2,8 @@ import test_tabs { BrowserTab, css, wait }
 import ../rules/geometry { point }
 import ../support/gestures { draw, move_to, open_calm, press_at, surface, tap_slider }
 import ../support/reading {
-  attribute_of, marks_on, percent_open, place_of, points_in, sheets_drawn, words_on, zippers_in,
+  attribute_of, marks_on, percent_open, place_of, sheets_drawn, stitches_in, stitching_of, words_on,
+  zippers_in,
 }
 
 with test_tabs
@@ -83,17 +84,16 @@ test "Undo takes a zipper away even while it's being pulled, and Redo brings it 
   expect zippers_in(tab, 1) == 2 and tab.is_disabled("Redo")
 }
 
-// A mark's first path is its shadow.
-const newest_mark = ".sheet-1 .mark:nth-of-type(11) path:nth-of-type(2)"
+const newest_mark = ".sheet-1 .mark:nth-of-type(11)"
 
 test "yarn lies where it was drawn, in the chosen color and size" {
   tab = open_calm()
   for choice in ["Yarn", "Sky", "Large"] { tab.click(choice) }
   draw(tab, along_the_foot)
-  line = points_in(attribute_of(tab, newest_mark, "d"))
+  line = stitches_in(tab, newest_mark)
   expect (line[0], line[line.size - 1]) == (point(200.0, 640.0), point(760.0, 640.0))
-  expect attribute_of(tab, newest_mark, "stroke") == "#74bdec"
-  expect attribute_of(tab, newest_mark, "stroke-width") == "20"
+  expect stitching_of(tab, newest_mark, "stroke") == "#74bdec"
+  expect stitching_of(tab, newest_mark, "stroke-width") == "20"
 }
 
 test "a patch shows under the mouse, and goes where the press ends" {
@@ -104,7 +104,7 @@ test "a patch shows under the mouse, and goes where the press ends" {
   draw(tab, [(300.0, 250.0), (500.0, 260.0)])
 
   // A sparkle's outline starts at its top, and a medium one is 96 high.
-  expect points_in(attribute_of(tab, newest_mark, "d"))[0] == point(500.0, 212.0)
+  expect stitches_in(tab, newest_mark)[0] == point(500.0, 212.0)
   tab.hover("Yarn")
   expect (tab.count(css(".draft .mark")), marks_on(tab, 1)) == (0, 10)
 }
@@ -159,7 +159,7 @@ test "a zipper pulls apart yarn that was drawn across it" {
   tab.click("Yarn")
   draw(tab, [(480.0, 280.0), (480.0, 390.0)])
   tap_slider(tab, 1)
-  heights = points_in(attribute_of(tab, newest_mark, "d")).map(at => at.y)
+  heights = stitches_in(tab, newest_mark).map(at => at.y)
   expect heights[0] < 220.0 and heights[heights.size - 1] > 500.0
   expect not heights.any(y => 220.0 < y < 500.0)
 }
@@ -168,7 +168,7 @@ test "yarn that's drawn off the card keeps its slant as far as the edge" {
   tab = open_calm()
   tab.click("Yarn")
   draw(tab, [(660.0, 250.0), (810.0, 175.0), (960.0, 100.0), (1110.0, 25.0)])
-  for at in points_in(attribute_of(tab, newest_mark, "d")) {
+  for at in stitches_in(tab, newest_mark) {
     if at.x < 945.0 { expect at.y.is_near(580.0 - at.x / 2.0, 1.0) }
   }
 }
@@ -208,8 +208,8 @@ test "words with an accent are embroidered, and bend with the cloth" {
   tab.click("Words")
   tab.type("Your words", "For Zoë")
   draw(tab, [(250.0, 400.0)])
-  flat = points_in(attribute_of(tab, newest_mark, "d"))
+  flat = stitches_in(tab, newest_mark)
   tap_slider(tab, 1)
-  (bent, last) = (points_in(attribute_of(tab, newest_mark, "d")), flat.size - 1)
+  (bent, last) = (stitches_in(tab, newest_mark), flat.size - 1)
   expect (bent[last].y - flat[last].y) - (bent[0].y - flat[0].y) > 30.0
 }

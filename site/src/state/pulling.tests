@@ -4,10 +4,9 @@ import ../support/gestures { move_to, open_calm, press_at, pull_to, surface, tap
 import ../support/reading {
   attribute_of, opening_of, percent_open, points_in, sheets_drawn, slider_of, teeth_of,
 }
+import ../support/texts { blocked }
 
 with test_tabs
-
-const blocked = "The cloth above is in the way. Open it further, if it will go."
 
 test "the slider follows the hand, and only the teeth behind it part" {
   tab = open_calm()

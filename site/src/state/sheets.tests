@@ -1,13 +1,12 @@
-import test_tabs { BrowserTab, css, wait }
+import test_tabs { css, wait }
 import ../rules/geometry { encloses, point }
-import ../support/gestures { draw, loved, open_blank_card, open_calm, tap_slider }
+import ../support/gestures { draw, open_blank_card, open_calm, tap_slider }
 import ../support/reading {
-  attribute_of, message_lines, percent_open, points_in, words_on, zippers_in,
+  attribute_of, captions, message_lines, percent_open, points_in, words_on, zippers_in,
 }
+import ../support/texts { loved }
 
 with test_tabs
-
-fn captions(tab: BrowserTab) -> List<Text> { tab.texts(css(".sheet-row small")) }
 
 test "choosing a sheet lifts off those above it, which uncovers its slider" {
   tab = open_calm()

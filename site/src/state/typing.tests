@@ -1,6 +1,9 @@
 import test_tabs { BrowserTab, css, wait }
-import ../support/gestures { draw, greeting, open_blank_card, open_calm, open_written }
-import ../support/reading { attribute_of, message_lines, message_stitches, sheets_drawn }
+import ../support/gestures { draw, open_blank_card, open_calm, open_written }
+import ../support/reading {
+  attribute_of, captions, message_lines, message_stitches, sheets_drawn, stitching_of,
+}
+import ../support/texts { greeting }
 
 with test_tabs
 
@@ -8,9 +11,7 @@ const box = "Your message"
 
 fn count(tab: BrowserTab) -> Text { tab.texts(css("#message-count")).join("") }
 
-fn color(tab: BrowserTab) -> Text {
-  attribute_of(tab, ".sheet .line:first-child path:nth-of-type(2)", "stroke")
-}
+fn color(tab: BrowserTab) -> Text { stitching_of(tab, ".sheet .line:first-child", "stroke") }
 
 test "the message shows on the bottom sheet as it's typed, and emptying the box removes it" {
   tab = open_written("H")
@@ -155,7 +156,7 @@ fn warnings(tab: BrowserTab) -> (Text, List<Text>) {
   tab.click("Send")
   alerts = tab.texts(css(".alert"))
   tab.click("Done")
-  (tab.texts(css(".sheet-row small"))[1], alerts)
+  (captions(tab)[1], alerts)
 }
 
 test "the maker is warned of a message that doesn't fit, until it has an opening that it does" {

@@ -1,14 +1,11 @@
 import codec
 import test_tabs { BrowserTab, css, wait }
 import ../art/sample { sample_card }
-import ../support/gestures { draw, loved, open_blank_card, open_calm, tap_slider }
-import ../support/reading { percent_open, sheets_drawn, teeth_of, words_on, zippers_in }
+import ../support/gestures { draw, open_blank_card, open_calm, sample_link, tap_slider }
+import ../support/reading { hint, percent_open, sheets_drawn, teeth_of, words_on, zippers_in }
+import ../support/texts { loved }
 
 with test_tabs
-
-fn hint(tab: BrowserTab) -> Text { tab.texts(css(".hint, .transcript")).join(" ") }
-
-fn sample_link() -> Text { "/#{link.code_of(sample_card())}" }
 
 test "a card is made, sent, and opened on another device" {
   maker = open_blank_card()

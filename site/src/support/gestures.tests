@@ -8,21 +8,22 @@ import ./strokes { through }
 
 // The cloth doesn't swing for someone who has asked for less motion, which saves a test many
 // frames.
-pub fn open_calm(address: Str = "/", browser: Str = "tab") -> BrowserTab {
-  tab = open_blank_tab(browser: browser)
+fn visit_calmly(take tab: BrowserTab, address: Str) -> BrowserTab {
   tab.set_reduced_motion(true)
   tab.visit(address)
   tab
 }
 
-// The same, with a touch screen of this size.
+pub fn open_calm(address: Str = "/", browser: Str = "tab") -> BrowserTab {
+  visit_calmly(open_blank_tab(browser: browser), address)
+}
+
+// A calm tab with a touch screen of this size.
 pub fn open_phone(width: Int, height: Int, address: Str = "/") -> BrowserTab {
   tab = open_blank_tab()
   tab.add_touch_screen()
-  tab.set_reduced_motion(true)
   tab.resize(width, height)
-  tab.visit(address)
-  tab
+  visit_calmly(tab, address)
 }
 
 pub fn sample_link() -> Text { "/#{link.code_of(sample_card())}" }
@@ -73,11 +74,6 @@ pub fn tap_slider(tab: BrowserTab, sheet: Int) {
   drag(tab, [slider_of(tab, sheet)])
   wait(3s)
 }
-
-// The sample's message, a longer one, and one that's full of punctuation.
-pub const loved = "You are loved, more than you know."
-pub const greeting = "Happy 60th birthday, with all our love from Zoë and Tom"
-pub const dear_nan = "Dear Nan — “best cook” in town; 100% true… xx"
 
 // Pasting is much quicker than typing a key at a time.
 pub fn write(tab: BrowserTab, text: Str) {

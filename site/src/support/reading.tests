@@ -6,6 +6,12 @@ pub fn attribute_of(tab: BrowserTab, selector: Str, name: Str) -> Text {
   tab.attribute(css(selector), name) else panic("{selector} has no {name}")
 }
 
+// All the text that's under the card.
+pub fn hint(tab: BrowserTab) -> Text { tab.texts(css(".hint, .transcript")).join(" ") }
+
+// What the list says of each sheet.
+pub fn captions(tab: BrowserTab) -> List<Text> { tab.texts(css(".sheet-row small")) }
+
 // The pairs of numbers in a path or a transform.
 pub fn points_in(text: Str) -> List<Point> {
   var spaced = ""
@@ -19,6 +25,16 @@ pub fn points_in(text: Str) -> List<Point> {
 
 pub fn place_of(tab: BrowserTab, selector: Str) -> Point {
   points_in(attribute_of(tab, selector, "transform"))[0]
+}
+
+// An attribute of the first yarn, patch or embroidery in a mark or a line. This skips its shadow,
+// which is drawn before it.
+pub fn stitching_of(tab: BrowserTab, selector: Str, name: Str) -> Text {
+  attribute_of(tab, "{selector} path:nth-of-type(2)", name)
+}
+
+pub fn stitches_in(tab: BrowserTab, selector: Str) -> List<Point> {
+  points_in(stitching_of(tab, selector, "d"))
 }
 
 // The teeth of the only zipper in a sheet, which is counted from 1.
@@ -80,13 +96,11 @@ pub fn message_lines(tab: BrowserTab, sheet: Int) -> List<Text> {
   })
 }
 
-// The points of the first embroidery on each line of the message. Its first path is a shadow.
+// The points of the first embroidery on each line of the message.
 pub fn message_stitches(tab: BrowserTab) -> List<Point> {
   var points = List<Point>()
   for line in 1..=tab.count(css(".sheet .line")) {
-    points += points_in(
-      attribute_of(tab, ".sheet .line:nth-child({line}) path:nth-of-type(2)", "d")
-    )
+    points += stitches_in(tab, ".sheet .line:nth-child({line})")
   }
 
   points

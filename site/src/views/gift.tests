@@ -2,10 +2,11 @@
 import test_tabs { BrowserTab, css, wait }
 import ../rules/geometry { encloses, point }
 import ../support/gestures {
-  dear_nan, draw, greeting, open_blank_card, open_calm, open_written, pull_to, tap_slider, write,
+  draw, open_blank_card, open_calm, open_written, pull_to, tap_slider, write,
 }
 import ../support/reading { attribute_of, message_lines, message_stitches, opening_of }
 import ../support/recognizing { line_from_the_left }
+import ../support/texts { dear_nan, greeting }
 
 with test_tabs
 
