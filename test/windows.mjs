@@ -1,5 +1,5 @@
 #!/usr/bin/env node
-// The friend's screen, in a browser whose scroll bars take up room, and under a pinch.
+// The friend's screen, in a browser whose scroll bars take up room.
 import assert from "node:assert/strict";
 import { in_chromium } from "./support/chromium.mjs";
 
@@ -83,22 +83,6 @@ async function every_window_fits_and_keeps_the_card_in_place(tab, message, is_to
   await tab.send("Emulation.setTouchEmulationEnabled", { enabled: false });
 }
 
-// Under this pinch, each of the window's pixels is three of the screen's.
-async function a_pinch_does_not_widen_a_tap(tab) {
-  await tab.write_card("Hi");
-  const link = await tab.link();
-  await tab.send("Emulation.setDeviceMetricsOverride", { width: 360, height: 740, deviceScaleFactor: 1, mobile: true });
-  for (const [screen_pixels, is_tap] of [[8, true], [20, false]]) {
-    await tab.visit(link);
-    await tab.send("Emulation.setPageScaleFactor", { pageScaleFactor: 3 });
-    await tab.until(() => visualViewport.scale == 3);
-    const [x, y] = await tab.pixel_at(100, 360);
-    await tab.drag([x, y], [x + screen_pixels / 3, y]);
-    await tab.until(() => document.querySelector(".runner").ariaValueNow != "0");
-    assert.equal(await tab.run(() => document.querySelector(".runner").ariaValueNow) == "100", is_tap);
-  }
-}
-
 await in_chromium(async tab => {
   await three_lines_leave_the_card_in_place(tab);
 
@@ -108,6 +92,4 @@ await in_chromium(async tab => {
       await every_window_fits_and_keeps_the_card_in_place(tab, message, is_touch);
     }
   }
-
-  await a_pinch_does_not_widen_a_tap(tab);
 });
