@@ -1,8 +1,8 @@
 // Telling a tap from a drag or a stroke.
 import math { tau }
-import test_tabs { BrowserTab }
+import test_tabs { BrowserTab, css, wait }
 import ../rules/geometry { Point, point, toward }
-import ../support/gestures { open_phone, pull_to, sample_link, touch }
+import ../support/gestures { draw, open_phone, open_plain_card, pull_to, sample_link, touch }
 import ../support/reading { percent_open, percents_open, slider_of, stitches_in, zippers_in }
 
 with test_tabs
@@ -98,4 +98,17 @@ test "a stroke keeps the part that was drawn while it could still have been a ta
   touch(tab, point(480.0, 360.0), [point(0.0, -7.0), point(40.0, -7.0)])
   yarn = stitches_in(tab, ".sheet-1 .mark")
   expect yarn[0] == point(480.0, 360.0) and yarn.all(at => at.x < 495.0 or at.y < 343.0)
+}
+
+// The card is drawn so large here that all of these moves are over 8 pixels.
+test "on a large card, a tap can go 8 units on a slider and 11 with Zipper, but not 10 or 13" {
+  tab = open_plain_card()
+  tab.resize(1920, 1200)
+  (on_slider, with_zipper, percent, teeth) = each((108.0, 411.0, 100, 0), (110.0, 413.0, 1, 14))
+  draw(tab, [(100.0, 360.0), (on_slider, 360.0)])
+  wait(1s)
+  expect percent_open(tab, 1) == percent
+  draw(tab, [(400.0, 600.0), (with_zipper, 600.0)])
+  expect tab.count(css(".sheet-1 .teeth ~ .teeth .tooth")) == teeth
+  expect tab.is_visible("Drag across the cloth to sew a zipper.") == (teeth == 0)
 }

@@ -1,6 +1,8 @@
 import test_tabs { BrowserTab, css, wait }
 import ../rules/geometry { point }
-import ../support/gestures { draw, move_to, open_calm, press_at, surface, tap_slider }
+import ../support/gestures {
+  draw, move_to, open_blank_card, open_calm, press_at, surface, tap_slider,
+}
 import ../support/reading {
   attribute_of, marks_on, percent_open, place_of, sheets_drawn, stitches_in, stitching_of, words_on,
   zippers_in,
@@ -212,4 +214,14 @@ test "words with an accent are embroidered, and bend with the cloth" {
   tap_slider(tab, 1)
   (bent, last) = (stitches_in(tab, newest_mark), flat.size - 1)
   expect (bent[last].y - flat[last].y) - (bent[0].y - flat[0].y) > 30.0
+}
+
+test "a sheet takes eight zippers, and the ninth is refused with a notice" {
+  tab = open_blank_card()
+  for row in 0..9 {
+    y = 60.0 + 70.0 * F64(row)
+    draw(tab, [(100.0, y), (860.0, y)])
+    expect zippers_in(tab, 1) == min(row + 1, 8)
+    expect tab.is_visible("A sheet holds 8 zippers at most.") == (row == 8)
+  }
 }

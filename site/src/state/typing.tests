@@ -1,7 +1,9 @@
 import test_tabs { BrowserTab, css, wait }
-import ../support/gestures { draw, open_blank_card, open_calm, open_written }
+import ../rules/geometry { point }
+import ../support/gestures { draw, embroider, open_blank_card, open_calm, open_written }
 import ../support/reading {
-  attribute_of, captions, message_lines, message_stitches, sheets_drawn, stitching_of,
+  attribute_of, captions, marks_on, message_lines, message_stitches, sheets_drawn, stitches_in,
+  stitching_of,
 }
 import ../support/texts { greeting }
 
@@ -151,6 +153,11 @@ test "Unpick takes out the message, but not through the cloth above it" {
   expect message_lines(tab, 2).is_empty() and tab.value(box) == ""
 }
 
+const too_long =
+  "Your message doesn't fit where your friend can see it. Try fewer words, or a longer zipper."
+
+const no_way_in = "Your friend can't get past sheet 1 yet. It needs a zipper that they can pull."
+
 // What the list says of sheet 2, and what Send warns of.
 fn warnings(tab: BrowserTab) -> (Text, List<Text>) {
   tab.click("Send")
@@ -163,20 +170,10 @@ test "the maker is warned of a message that doesn't fit, until it has an opening
   tab = open_blank_card()
   draw(tab, [(400.0, 360.0), (560.0, 360.0)])
   gestures.write(tab, greeting)
-  expect warnings(tab)
-    == (
-      "Doesn't fit",
-      [
-        "Your message doesn't fit where your friend can see it. Try fewer words, or a longer zipper.",
-      ],
-    )
+  expect warnings(tab) == ("Doesn't fit", [too_long])
   for choice in ["Unpick", "Sheet 1"] { tab.click(choice) }
   draw(tab, [(520.0, 360.0)])
-  expect warnings(tab)
-    == (
-      "No way in",
-      ["Your friend can't get past sheet 1 yet. It needs a zipper that they can pull."],
-    )
+  expect warnings(tab) == ("No way in", [no_way_in])
   tab.click("Zipper")
   draw(tab, [(100.0, 200.0), (860.0, 200.0)])
   expect warnings(tab) == ("0 zippers", [])
@@ -194,4 +191,44 @@ test "hidden Words are warned of only while the card has no message" {
   tab.click("Message")
   tab.type(box, "")
   expect warnings(tab).0 == "Message hidden"
+}
+
+test "the list has a hidden slider before hidden Words, and Send doesn't mention the slider" {
+  tab = open_blank_card()
+  draw(tab, [(400.0, 360.0), (560.0, 360.0)])
+  tab.click("Sheet 2")
+  draw(tab, [(100.0, 620.0), (860.0, 620.0)])
+  for step in ["Sheet 3", "Remove this sheet"] { tab.click(step) }
+  embroider(tab, 2, "Hi", 480.0, 100.0)
+  expect warnings(tab)
+    == (
+      "1 slider hidden",
+      ["Your friend can get to sheet 2, but the cloth above hides its message."],
+    )
+  gestures.write(tab, greeting)
+  expect warnings(tab) == ("Doesn't fit", [too_long])
+  for choice in ["Unpick", "Sheet 1"] { tab.click(choice) }
+  draw(tab, [(520.0, 360.0)])
+  expect warnings(tab) == ("No way in", [no_way_in])
+}
+
+test "Send warns of a long link, as well as of a message that doesn't fit" {
+  expect warnings(open_written("👨‍👩‍👧".repeat(10))).1.is_empty()
+  expect warnings(open_written("👨‍👩‍👧".repeat(300))).1 == [
+    too_long,
+    "This is a long link, and some apps may cut it short. Try it after you've pasted it.",
+  ]
+}
+
+test "a tap on the cloth changes nothing with Message, and with Yarn is a dot on the bottom sheet" {
+  tab = open_written("Hi")
+  link = tab.attribute("Preview", "href")
+  draw(tab, [(480.0, 600.0)])
+  expect tab.is_visible("Type in the box, and the message finds its own place.")
+  expect tab.attribute("Preview", "href") == link
+  tab.click("Yarn")
+  draw(tab, [(480.0, 600.0)])
+  dot = stitches_in(tab, ".sheet-2 .mark")
+  expect marks_on(tab, 2) == 1 and not dot.is_empty() and dot.all(at => at == point(480.0, 600.0))
+  expect tab.attribute("Preview", "href") != link
 }

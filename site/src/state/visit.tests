@@ -1,8 +1,13 @@
 import codec
-import test_tabs { BrowserTab, css, wait }
+import test_tabs { css, wait }
 import ../art/sample { sample_card }
-import ../support/gestures { draw, open_blank_card, open_calm, sample_link, tap_slider }
-import ../support/reading { hint, percent_open, sheets_drawn, teeth_of, words_on, zippers_in }
+import ../support/gestures {
+  draw, embroider, open_blank_card, open_calm, open_plain_card, open_written, sample_link,
+  tap_slider, write,
+}
+import ../support/reading {
+  captions, hint, percent_open, sheets_drawn, teeth_of, words_on, zippers_in,
+}
 import ../support/texts { loved }
 
 with test_tabs
@@ -152,13 +157,6 @@ test "work in another tab doesn't disturb a card that's being opened" {
   expect zippers_in(friend, 1) == 0
 }
 
-fn embroider(tab: BrowserTab, sheet: Int, phrase: Str, x: F64, y: F64) {
-  tab.click("Sheet {sheet}")
-  tab.click("Words")
-  tab.type("Your words", phrase)
-  draw(tab, [(x, y)])
-}
-
 test "a message that stays under the cloth is pointed out, and a friend isn't told they've found it" {
   tab = open_blank_card()
   draw(tab, [(120.0, 200.0), (840.0, 200.0)])
@@ -199,4 +197,41 @@ test "a message that's wider than its opening is pointed out, and can still be f
   tab.click("Preview")
   tap_slider(tab, 1)
   expect hint(tab) == "You found it! Many happy returns"
+}
+
+test "on a card of one sheet, Words aren't a thing to find, and a message is" {
+  tab = open_blank_card()
+  tab.click("Remove this sheet")
+  embroider(tab, 1, "Hi", 480.0, 360.0)
+  tab.click("Preview")
+  wait(1s)
+  expect hint(tab) == "Made by hand, just for you." and tab.count(css(".confetti")) == 0
+  expect tab.is_disabled("Open it for me")
+  tab.click("Back to my card")
+  write(tab, "Hello")
+  tab.click("Preview")
+  wait(1s)
+  expect hint(tab) == "You found it! Hello" and tab.texts(css(".transcript")) == ["Hello"]
+}
+
+test "a patch stands in for the message of a card that has no Words either" {
+  (y, caption, at_last) = each(
+    (380.0, "0 zippers", "You found it!"),
+    (660.0, "Message hidden", "That's as far as this card opens."),
+  )
+  tab = open_plain_card()
+  for choice in ["Sheet 2", "Patch", "Heart", "Medium"] { tab.click(choice) }
+  draw(tab, [(480.0, y)])
+  expect captions(tab) == ["Lifted off", caption]
+  tab.click("Preview")
+  tap_slider(tab, 1)
+  expect hint(tab) == at_last
+}
+
+test "a preview that's reloaded is like anyone else's link" {
+  tab = open_written("Hi")
+  tab.click("Preview")
+  expect tab.texts(css("header a")) == ["Back to my card"]
+  tab.reload()
+  expect tab.texts(css("header a")) == ["Make your own"]
 }

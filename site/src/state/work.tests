@@ -1,6 +1,6 @@
 import json
 import test_tabs { wait }
-import ../support/gestures { draw, open_blank_card, open_calm }
+import ../support/gestures { draw, open_blank_card, open_calm, open_plain_card, write }
 import ../support/reading { teeth_of, words_on, zippers_in }
 
 with test_tabs
@@ -48,4 +48,20 @@ test "a card that an earlier build saved is carried on with" {
   draw(tab, [(200.0, 360.0), (760.0, 360.0)])
   tab.reload()
   expect zippers_in(tab, 1) == 1 and words_on(tab, 1).is_empty()
+}
+
+test "the keys undo and redo a zipper, and a message from inside its box" {
+  tab = open_plain_card()
+  for redo in ["ctrl+shift+z", "ctrl+y"] {
+    tab.press("ctrl+z")
+    expect zippers_in(tab, 1) == 0
+    tab.press(redo)
+    expect teeth_of(tab, 1).size == 110
+  }
+
+  write(tab, "Hi")
+  tab.press("ctrl+z")
+  expect tab.value("Your message") == ""
+  tab.press("ctrl+shift+z")
+  expect tab.value("Your message") == "Hi"
 }

@@ -81,10 +81,22 @@ pub fn write(tab: BrowserTab, text: Str) {
   tab.paste("Your message", text)
 }
 
-// A blank card with a long zipper across its middle, and this message.
-pub fn open_written(text: Str) -> BrowserTab {
+pub fn embroider(tab: BrowserTab, sheet: Int, phrase: Str, x: F64, y: F64) {
+  tab.click("Sheet {sheet}")
+  tab.click("Words")
+  tab.type("Your words", phrase)
+  draw(tab, [(x, y)])
+}
+
+// A blank card with a long zipper across its middle.
+pub fn open_plain_card() -> BrowserTab {
   tab = open_blank_card()
   draw(tab, [(100.0, 360.0), (860.0, 360.0)])
+  tab
+}
+
+pub fn open_written(text: Str) -> BrowserTab {
+  tab = open_plain_card()
   write(tab, text)
   tab
 }
