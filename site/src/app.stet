@@ -62,7 +62,7 @@ view Page() {
   <div on.keydown={if @keys.press(event, commands) is some(shortcut) { run(shortcut) }}>
     match visit.purpose {
       :making => <Workshop/>
-      // A new link starts a new screen, or finding one card's message would give away the next's.
+      // A new link starts a new screen, or finding one card's surprise would give away the next's.
       :opening => <Gift key={router.fragment()}/>
       :broken_link => <BrokenLink/>
     }

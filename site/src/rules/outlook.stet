@@ -12,7 +12,7 @@ const cell = 20.0
 // How much of a sheet has to be uncovered, out of all that can be, for it to count as found.
 const percent_to_find = 70
 
-// And the same for the message on the bottom sheet.
+// And the same for the surprise on the bottom sheet.
 const percent_to_read = 90
 
 // `areas` has how much of each sheet can be uncovered.
@@ -171,7 +171,7 @@ pub fn Outlook.depth_found(self, pile: Pile) -> Int {
 }
 
 // How far a friend has got. `depth` is the lowest sheet that they've uncovered well.
-pub data Progress { depth: Int = 0, has_found_message: Bool = false }
+pub data Progress { depth: Int = 0, has_found_surprise: Bool = false }
 
 // How many of these points of the bottom sheet show.
 spec fn count_in_view(pile: Pile, points: [Point]) -> Int {
@@ -185,56 +185,72 @@ fn count_uncovered(pile: Pile, points: [Point]) -> Int {
   points.count(at => cover.shows(at))
 }
 
-// `message` has points along the message, which is on the bottom sheet.
-pub fn Outlook.progress(self, pile: Pile, message: [Point]) -> Progress {
+// What a friend opens the card to find, as points on its bottom sheet. That's the message that its
+// maker wrote. If there's none, the sheet's Words or drawings stand in for one.
+pub type Surprise = message(List<Point>) | stand_in(List<Point>)
+
+pub fn Surprise.points(self) -> [Point] {
+  match self {
+    :message(points) | :stand_in(points) => points
+  }
+}
+
+pub fn Outlook.progress_to(self, pile: Pile, surprise: Surprise) -> Progress {
+  match surprise {
+    :message(points) => @progress_to_message(pile, points)
+    :stand_in(points) => @progress_to_stand_in(pile, points)
+  }
+}
+
+// A stand-in counts only once its sheet is found too.
+fn Outlook.progress_to_stand_in(self, pile: Pile, stand_in: [Point]) -> Progress {
   require pile.lifted == 0, pile.layers.size == @areas.size
   spec bottom = @areas.size - 1
-  spec is_showing = message.is_empty() or any at in message { pile.is_uncovered(bottom, at) }
+  spec is_showing = stand_in.is_empty() or any at in stand_in { pile.is_uncovered(bottom, at) }
   claim result.depth == @depth_found(pile)
 
-  // Nobody is told that they've found a message that they can't see, or of which there's much more
+  // Nobody is told that they've found something that they can't see, or of which there's much more
   // to uncover.
-  claim if result.has_found_message {
+  claim if result.has_found_surprise {
     0 < result.depth == bottom
       and is_showing
-      and 10 * count_in_view(pile, message) >= 9 * count_in_view(@opened, message)
+      and 10 * count_in_view(pile, stand_in) >= 9 * count_in_view(@opened, stand_in)
   }
 
   // A friend who pulls every slider is told, if they can see any of it.
   claim if identical(pile, @opened) and 0 < @last_sheet() == bottom and is_showing {
-    result.has_found_message
+    result.has_found_surprise
   }
 
   depth = @depth_found(pile)
   if depth == 0 or depth < @areas.size - 1 { return Progress { depth } }
-  shown = count_uncovered(pile, message)
-  is_enough = shown > 0 and 100 * shown >= percent_to_read * count_uncovered(@opened, message)
-  Progress { depth, has_found_message: message.is_empty() or is_enough }
+  shown = count_uncovered(pile, stand_in)
+  is_enough = shown > 0 and 100 * shown >= percent_to_read * count_uncovered(@opened, stand_in)
+  Progress { depth, has_found_surprise: stand_in.is_empty() or is_enough }
 }
 
-// This is `progress` for a card whose maker wrote a message, which decides by itself when it's
-// found.
-pub fn Outlook.progress_in_reading(self, pile: Pile, message: [Point]) -> Progress {
+// A message decides by itself when it's found.
+fn Outlook.progress_to_message(self, pile: Pile, message: [Point]) -> Progress {
   require pile.lifted == 0, pile.layers.size == @areas.size, not @areas.is_empty()
   spec bottom = @areas.size - 1
   claim result.depth == @depth_found(pile)
 
   // One that can be seen whole is found just when it is, however much else is still covered.
   claim if not message.is_empty() and every at in message { @opened.is_uncovered(bottom, at) } {
-    result.has_found_message == every at in message { pile.is_uncovered(bottom, at) }
+    result.has_found_surprise == every at in message { pile.is_uncovered(bottom, at) }
   }
 
   // It's never given away through a sheet that's shut.
-  claim if result.has_found_message {
+  claim if result.has_found_surprise {
     every above in 0..bottom { not pile.layers[above].is_shut() }
   }
 
   // A friend who pulls every slider gets it, even if it doesn't fit, so long as there's a way in.
-  claim if identical(pile, @opened) and @can_be_seen(bottom) { result.has_found_message }
+  claim if identical(pile, @opened) and @can_be_seen(bottom) { result.has_found_surprise }
 
   depth = @depth_found(pile)
   (shown, most) = (count_uncovered(pile, message), count_uncovered(@opened, message))
-  has_found_message = if most == 0 {
+  has_found_surprise = if most == 0 {
     depth == @areas.size - 1
   } else if most == message.size {
     shown == most
@@ -242,19 +258,19 @@ pub fn Outlook.progress_in_reading(self, pile: Pile, message: [Point]) -> Progre
     100 * shown >= percent_to_read * most
   }
 
-  Progress { depth, has_found_message }
+  Progress { depth, has_found_surprise }
 }
 
-// How much of a message shows once every slider has been pulled.
+// How much of a surprise shows once every slider has been pulled.
 pub type Sight = whole | part | nothing
 
-pub fn Outlook.sight_of(self, message: [Point]) -> Sight {
+pub fn Outlook.sight_of(self, points: [Point]) -> Sight {
   require not @areas.is_empty()
   spec bottom = @areas.size - 1
-  claim (result == :whole) == every at in message { @opened.is_uncovered(bottom, at) }
+  claim (result == :whole) == every at in points { @opened.is_uncovered(bottom, at) }
   claim (result == :nothing)
-    == (not message.is_empty() and every at in message { not @opened.is_uncovered(bottom, at) })
+    == (not points.is_empty() and every at in points { not @opened.is_uncovered(bottom, at) })
 
-  shown = count_uncovered(@opened, message)
-  if shown == message.size { :whole } else if shown > 0 { :part } else { :nothing }
+  shown = count_uncovered(@opened, points)
+  if shown == points.size { :whole } else if shown > 0 { :part } else { :nothing }
 }

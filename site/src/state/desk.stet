@@ -1,7 +1,4 @@
 // The card that's on the desk, and how far each of its zippers is open.
-import ../art/message { message_of }
-import ../art/obstacles { room_among }
-import ../art/writing { Writing, written }
 import ../rules/card { Card }
 import ../rules/opener { Opener, next_to_open }
 import ../rules/outlook { Outlook }
@@ -23,17 +20,6 @@ fn first_pile() -> Pile { Pile(@card.tracks()) }
 
 live tracks = @card.tracks()
 pub live outlook = Outlook(@tracks)
-
-// These are separate so that typing doesn't work out the room again, nor a new color the lines.
-live wording = @card.message?.text
-live bottom_marks = @card.sheets[@card.sheets.size - 1].marks
-live room = room_among(@bottom_marks, @outlook.opened)
-pub live writing: Writing? = @wording.map(text => written(text, @room))
-pub live is_overflowing = @writing is some(writing) and not writing.fits
-
-// The points that a friend has to uncover.
-pub live message = if @writing is some(writing) { writing.points() } else { message_of(@card) }
-pub live message_sight = @outlook.sight_of(@message)
 
 // The rules are proved of the pile, and the card is what's drawn, so the two have to match.
 tested claim @pile.tracks() == @card.tracks()

@@ -157,7 +157,7 @@ test "work in another tab doesn't disturb a card that's being opened" {
   expect zippers_in(friend, 1) == 0
 }
 
-test "a message that stays under the cloth is pointed out, and a friend isn't told they've found it" {
+test "Words that stay under the cloth are pointed out, and a friend isn't told they've found them" {
   tab = open_blank_card()
   draw(tab, [(120.0, 200.0), (840.0, 200.0)])
   embroider(tab, 2, "Marry me", 480.0, 620.0)
@@ -171,7 +171,7 @@ test "a message that stays under the cloth is pointed out, and a friend isn't to
     == ["Your friend can get to sheet 2, but the cloth above hides its message."]
 }
 
-test "opening a big zipper doesn't find a message that's under a small one" {
+test "opening a big zipper doesn't find Words that are under a small one" {
   tab = open_blank_card()
   draw(tab, [(120.0, 200.0), (840.0, 200.0)])
   draw(tab, [(360.0, 600.0), (600.0, 600.0)])
@@ -185,7 +185,7 @@ test "opening a big zipper doesn't find a message that's under a small one" {
   expect hint(tab) == "You found it! Yes"
 }
 
-test "a message that's wider than its opening is pointed out, and can still be found" {
+test "Words that are wider than their opening are pointed out, and can still be found" {
   tab = open_blank_card()
   draw(tab, [(330.0, 340.0), (630.0, 340.0)])
   embroider(tab, 2, "Many happy returns", 480.0, 350.0)

@@ -4,6 +4,7 @@ import router
 import ../rules/card { Sheet }
 import ../rules/outlook { Progress }
 import ../state/desk
+import ../state/surprise
 import ../state/work
 import ./card_view { CardView }
 import ./confetti { Confetti }
@@ -20,14 +21,10 @@ pub view Gift() {
     restart on @teeth_parted, desk.is_moving
 
     await sleep(120ms)
-    @progress = if desk.card.message is none {
-      desk.outlook.progress(desk.pile, desk.message)
-    } else {
-      desk.outlook.progress_in_reading(desk.pile, desk.message)
-    }
+    @progress = surprise.progress()
   }
 
-  // The message goes at once, without waiting to be measured.
+  // "You found it!" goes at once, without waiting to be measured.
   fn start_again() {
     zip_up()
     @progress = Progress {}
@@ -48,9 +45,9 @@ pub view Gift() {
     <main class="stage">
       <CardView/>
       <p class="hint" role="status">
-        if @progress.has_found_message {
+        if @progress.has_found_surprise {
           "You found it!"
-          if desk.card.message is none {
+          if surprise.current is :stand_in(_) {
             <span class="sr-only">{words_on(desk.card.sheets[@progress.depth])}</span>
           }
         } else {
@@ -58,12 +55,12 @@ pub view Gift() {
         }
       </p>
       <div aria-live="polite">
-        if @progress.has_found_message and desk.card.message is some(message) {
+        if @progress.has_found_surprise and desk.card.message is some(message) {
           <p class="transcript" dir="auto">{message.text}</p>
         }
       </div>
     </main>
-    if @progress.has_found_message { <Confetti/> }
+    if @progress.has_found_surprise { <Confetti/> }
   </div>
 }
 
@@ -100,14 +97,14 @@ fn encouragement(depth: Int, last: Int, is_shut: Bool) -> Text {
     return "Keep going. {(last - depth).with_noun("more sheet", "more sheets")} to open."
   }
 
-  if depth == desk.card.sheets.size - 1 and desk.message_sight != :nothing {
+  if depth == desk.card.sheets.size - 1 and surprise.sight != :nothing {
     return "Keep going. There's more to uncover."
   }
 
   "That's as far as this card opens."
 }
 
-// The message, for someone who can't see it.
+// A sheet's Words, for a screen reader.
 fn words_on(sheet: Sheet) -> Text {
   var words = ""
   for mark in sheet.marks {

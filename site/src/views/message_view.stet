@@ -3,11 +3,12 @@ import ../art/writing { Run }
 import ../rules/supplies { Thread }
 import ../rules/warp { Warp }
 import ../state/desk
+import ../state/message_fit
 import ./artwork { LookView }
 
 // A sheet is drawn while it's still mostly covered, so a screen reader isn't given this.
 pub view MessageView() {
-  writing = desk.writing else return
+  writing = message_fit.writing else return
   thread = desk.card.message?.thread else return
 
   <g class="message" aria-hidden="true">

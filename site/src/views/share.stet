@@ -4,6 +4,8 @@ import icons { Icon }
 import widgets/dialog { Dialog }
 import ../rules/link
 import ../state/desk
+import ../state/message_fit
+import ../state/surprise
 
 // Some mail and chat programs cut off a link that's longer than this.
 const comfortable_length = 4000
@@ -32,12 +34,12 @@ pub view Share(on.close) {
         <p class="alert warning">
           "Your friend can't get past sheet {desk.outlook.last_sheet() + 1} yet. It needs a zipper that they can pull."
         </p>
-      } else if desk.is_overflowing {
+      } else if message_fit.is_overflowing {
         <p class="alert warning">
           "Your message doesn't fit where your friend can see it. Try fewer words, or a longer zipper."
         </p>
-      } else if desk.message_sight != :whole {
-        hidden = if desk.message_sight == :part { "part of its message" } else { "its message" }
+      } else if surprise.sight != :whole {
+        hidden = if surprise.sight == :part { "part of its message" } else { "its message" }
         <p class="alert warning">
           "Your friend can get to sheet {desk.card.sheets.size}, but the cloth above hides {hidden}."
         </p>

@@ -7,7 +7,9 @@ import ../rules/geometry { card_height, card_width }
 import ../rules/supplies { Cloth }
 import ../rules/warp { Warp }
 import ../state/desk
+import ../state/message_fit
 import ../state/sheets
+import ../state/surprise
 import ./artwork { Artwork, FlatMark }
 import ./message_view { MessageView }
 import ./paths { path_along }
@@ -73,13 +75,13 @@ view Caption(sheet: Sheet, position: Int) {
 
   if not desk.outlook.can_be_seen(position) {
     <small class="trouble">"No way in"</small>
-  } else if position == desk.card.sheets.size - 1 and desk.is_overflowing {
+  } else if position == desk.card.sheets.size - 1 and message_fit.is_overflowing {
     <small class="trouble">"Doesn't fit"</small>
   } else if stuck > 0 {
     <small class="trouble">"{stuck.with_noun("slider", "sliders")} hidden"</small>
-  } else if position == desk.card.sheets.size - 1 and desk.message_sight != :whole {
+  } else if position == desk.card.sheets.size - 1 and surprise.sight != :whole {
     <small class="trouble">
-      if desk.message_sight == :part { "Partly hidden" } else { "Message hidden" }
+      if surprise.sight == :part { "Partly hidden" } else { "Message hidden" }
     </small>
   } else if position < desk.pile.lifted {
     <small>"Lifted off"</small>

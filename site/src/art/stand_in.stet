@@ -1,10 +1,10 @@
-// What stands for the message of a card that has none, so that the page can tell whether it shows.
+// On a card with no message, something else on the bottom sheet stands in as the surprise.
 import ../rules/card { Card, Mark }
 import ../rules/geometry { Point, Spot, divided, point }
 import ./lettering { setting_of }
 
-// Points along the words on the bottom sheet, or along its drawings if it has no words.
-pub fn message_of(card: Card) -> List<Point> {
+// Points along the Words on the bottom sheet, or along its drawings if it has no Words.
+pub fn stand_in_of(card: Card) -> List<Point> {
   marks = card.sheets[card.sheets.size - 1].marks
   has_words = marks.any(is_words)
   marks.filter(mark => is_words(mark) == has_words).flat_map(mark => divided(line_of(mark), 12))
