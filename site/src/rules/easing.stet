@@ -4,10 +4,8 @@ import ./clearance { fitted }
 import ./geometry {
   Point, Spot, angle_of, distance, kept_inside, point, pressed_inside, resampled, toward,
 }
+import ./tap { setting_off, shortest_stroke }
 import ./track { Track, Turn, fewest_teeth, full_circle, most_teeth, pitch, radians, sharpest_turn }
-
-// Anything shorter than this is a tap, which has no direction.
-const shortest_stroke = 12.0
 
 // Strokes are pushed this far in from the card's edges, to leave room for the tapes.
 const margin = 52.0
@@ -15,7 +13,7 @@ const margin = 52.0
 const most_rounds = 40
 
 pub fn eased(stroke: [Point]) -> Track? {
-  // Wherever it's drawn, every stroke but a tap gets a track.
+  // Wherever it's drawn, every stroke that tap.stet says is long enough gets a track.
   claim (result is not none) == any at in stroke { distance(at, stroke[0]) >= 12.0 }
 
   direction = try setting_off(stroke)
@@ -25,12 +23,6 @@ pub fn eased(stroke: [Point]) -> Track? {
   if setting_off(line) is none { line = [line[0], line[0] + direction * shortest_stroke] }
   track = followed(rounded(steadied(line)))
   if fitted(track, []) is none { moved_inside(track) } else { track }
-}
-
-// The direction in which a stroke leaves its start, or none for a tap.
-fn setting_off(stroke: [Point]) -> Point? {
-  away = try stroke.first_where(at => distance(at, stroke[0]) >= shortest_stroke)
-  (away - stroke[0]).normalize_or_zero()
 }
 
 // This is for a track that would have too few teeth left if it were cut off at the card's edge.

@@ -1,8 +1,9 @@
 // Follows one pointer over the card, and decides what it's doing.
 import browser
-import ../rules/geometry { Point, card_width, distance, point }
+import ../rules/geometry { Point, card_width, point }
 import ../rules/grip { slider_near }
 import ../rules/pile { Slider }
+import ../rules/tap { Press }
 import ./desk
 import ./making
 import ./pulling
@@ -10,22 +11,10 @@ import ./visit
 
 pub type Cursor = plain | aiming | open | closed
 
-// A press that stays within 8 of the screen's pixels is a tap. The half allows for rounding.
-const tap_pixels = 8.5
-
-data Press {
-  id: Int,
-
-  // In the window's pixels.
-  origin: Point,
-  is_tap: Bool = true,
-
-  // Where on the card it has been since it was last acted on.
-  path: List<Point> = [],
-}
+data Pointer { id: Int, press: Press }
 
 // The pointer that's pressed. Any other finger is ignored until this one lifts.
-var pressed: Press? = none
+var pressed: Pointer? = none
 var is_over_slider = false
 
 // Drawing lays a sheet flat, so a hand that's pulling must never be drawing as well.
@@ -46,8 +35,13 @@ pub live cursor: Cursor = if pulling.is_holding {
 pub fn press(event: PointerEvent) {
   if event.button != 0 or (@pressed is some(held) and held.id != event.id) { return }
   abandon()
-  @pressed = Press { id: event.id, origin: pixel_of(event) }
-  if slider_under(event) is some(slider) {
+  found = slider_under(event)
+  @pressed = Pointer {
+    id: event.id,
+    press: Press(pixel_of(event), place_of(event), is_on_slider: found is not none),
+  }
+
+  if found is some(slider) {
     pulling.take_hold(slider, place_of(event))
   } else if visit.purpose == :making {
     making.begin(place_of(event))
@@ -57,22 +51,12 @@ pub fn press(event: PointerEvent) {
 pub fn move(event: PointerEvent) {
   if @pressed is none { return hover(event) }
   if edit @pressed is some(held) and held.id == event.id {
-    for at in held.follow(event) {
+    zoom = window.visual_viewport?.scale else 1.0
+    for at in held.press.follow(pixel_of(event), place_of(event), zoom) {
       pulling.drag(at)
       making.extend(at)
     }
   }
-}
-
-// The places to act on now. They're held back while the press may be a tap, so that a tap is all in
-// one place, and a stroke still gets its start.
-fn Press.follow(edit self, event: PointerEvent) -> List<Point> {
-  @path.push(place_of(event))
-
-  // A pinch spreads each of the window's pixels over several of the screen's.
-  zoom = window.visual_viewport?.scale else 1.0
-  if distance(pixel_of(event), @origin) * zoom > tap_pixels { @is_tap = false }
-  if @is_tap { [] } else { replace(edit @path, []) }
 }
 
 pub fn release(event: PointerEvent) {

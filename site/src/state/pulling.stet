@@ -3,7 +3,7 @@
 // Each of those claims that it never lays a sheet afresh, so whatever it moves, it moves by a pull.
 // The claims have to let off `work.take_up_saved`, which hears other tabs, since any code that
 // reads the card counts as setting that up.
-import ../rules/geometry { Point, distance }
+import ../rules/geometry { Point }
 import ../rules/grip { tooth_toward }
 import ../rules/pile { Pile, Slider }
 import ../rules/zipper { Zipper }
@@ -11,20 +11,16 @@ import ./desk
 import ./sound
 import ./work
 
-// A drag that stays this close to where it began is still a tap. On a card that's drawn large, this
-// is more than the pixels that hand.stet allows.
-const tap_radius = 9.0
-
 const teeth_per_key = 6
 
 data Grip {
   slider: Slider,
-  pressed_at: Point,
-  hand: Point,
 
   // From the slider to the hand, when it took hold.
   offset: Point,
-  is_tap: Bool = true,
+
+  // Where the hand has dragged it to. A tap is never passed on as a drag, so it leaves this none.
+  hand: Point? = none,
 }
 
 var grip: Grip? = none
@@ -33,7 +29,7 @@ pub live is_holding = @grip is not none
 
 // Where the hand is, if it's dragging this slider.
 pub fn hand_on(slider: Slider) -> Point? {
-  if @grip is some(grip) and grip.slider == slider and not grip.is_tap { grip.hand } else { none }
+  if @grip is some(grip) and grip.slider == slider { grip.hand } else { none }
 }
 
 pub fn take_hold(slider: Slider, at: Point) {
@@ -44,7 +40,7 @@ pub fn take_hold(slider: Slider, at: Point) {
   if not desk.pile.can_pull(slider) { return desk.tell_blocked() }
   sound.wake()
   offset = at - desk.pile.zipper(slider).slider().at
-  @grip = Grip { slider, pressed_at: at, hand: at, offset }
+  @grip = Grip { slider, offset }
 }
 
 pub fn drag(to: Point) {
@@ -52,8 +48,7 @@ pub fn drag(to: Point) {
   claim never uses Pile.refit except [work.take_up_saved]
 
   held = @grip else return
-  if held.is_tap and distance(to, held.pressed_at) < tap_radius { return }
-  @grip = Grip { ..held, hand: to, is_tap: false }
+  @grip = Grip { ..held, hand: to }
   goal = tooth_toward(desk.pile.zipper(held.slider), to - held.offset)
   if not desk.pull(held.slider, goal) { desk.tell_blocked() }
 }
@@ -64,7 +59,7 @@ pub fn let_go() {
 
   held = @grip else return
   sound.wake()
-  if held.is_tap { toggle(held.slider) }
+  if held.hand is none { toggle(held.slider) }
   drop()
 }
 
