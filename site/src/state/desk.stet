@@ -32,9 +32,6 @@ var opener = Opener()
 pub live is_running = @opener.is_running
 pub live has_more_to_open = next_to_open(@pile) is not none
 
-// Whether the last change of screen cut a run short.
-pub var has_left_run = false
-
 // While a run lasts it has the sliders to itself, and only a friend's screen has one.
 tested claim if @is_running { @glides.is_empty() and @pile.holder == :friend }
 
@@ -50,7 +47,6 @@ pub fn lay_out(take card: Card) {
 
 // Puts a card in front of someone, with every sheet on and its zippers shut.
 pub fn hand_to(holder: Holder, take card: Card) {
-  @has_left_run = @is_running
   lay_out(card)
   @pile.hand_to(holder)
 }

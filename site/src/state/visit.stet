@@ -8,6 +8,9 @@ pub type Purpose = making | opening | broken_link
 
 var is_link_broken = false
 
+// Whether "Open it for me" was running when the address last changed.
+pub var came_from_run = false
+
 // The friend's screen shows only while the pile is a friend's, so the pile's rules cover it.
 pub live purpose: Purpose = if @is_link_broken {
   :broken_link
@@ -22,6 +25,7 @@ task follow_address {
 
   code = router.fragment()
   @is_link_broken = false
+  @came_from_run = desk.is_running
   if code.is_empty() {
     desk.hand_to(:maker, work.card)
   } else if link.card_in(code) is some(gift) {

@@ -4,11 +4,10 @@ import widgets/menus { Menu, MenuItem }
 import ../art/sample { sample_card }
 import ../rules/card { Card }
 import ../rules/link
-import ../rules/pile { Slider }
 import ../state/desk
-import ../state/hand
 import ../state/kit
 import ../state/sheets
+import ../state/teaser
 import ../state/work
 import ./card_view { CardView }
 import ./share { Share }
@@ -20,17 +19,7 @@ pub view Workshop() {
   var is_sharing = false
   live code = link.code_of(work.card)
 
-  // A newcomer sees the sample start to open, unless they've already begun on it themselves. To
-  // someone who has just left a run, it would look as if that hadn't ended.
-  task show_off {
-    if desk.has_left_run { return }
-    await sleep(600ms)
-    is_untouched = desk.pile.lifted == 0
-      and desk.pile.layers[0].is_shut()
-      and not hand.is_pressed
-      and desk.card == sample_card()
-    if is_untouched and not desk.wants_calm() { desk.glide(Slider { sheet: 0, zipper: 0 }, 76) }
-  }
+  task show_off { await teaser.play() }
 
   <div class="workshop">
     <header>
