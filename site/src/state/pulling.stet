@@ -8,6 +8,8 @@ import ../rules/grip { tooth_toward }
 import ../rules/pile { Pile, Slider }
 import ../rules/zipper { Zipper }
 import ./desk
+import ./gliding
+import ./running
 import ./sound
 import ./work
 
@@ -36,7 +38,7 @@ pub fn take_hold(slider: Slider, at: Point) {
   claim never uses Zipper.slide_to except [Pile.pull]
   claim never uses Pile.refit except [work.take_up_saved]
 
-  desk.stop_run()
+  running.stop()
   if not desk.pile.can_pull(slider) { return desk.tell_blocked() }
   sound.wake()
   offset = at - desk.pile.zipper(slider).slider().at
@@ -50,7 +52,9 @@ pub fn drag(to: Point) {
   held = @grip else return
   @grip = Grip { ..held, hand: to }
   goal = tooth_toward(desk.pile.zipper(held.slider), to - held.offset)
-  if not desk.pull(held.slider, goal) { desk.tell_blocked() }
+  running.stop()
+  gliding.stop(held.slider)
+  _ = desk.pull(held.slider, goal)
 }
 
 pub fn let_go() {
@@ -69,9 +73,9 @@ pub fn drop() { @grip = none }
 // Opens a zipper as far as it goes, or shuts one that can open no further.
 fn toggle(slider: Slider) {
   zipper = desk.pile.zipper(slider)
-  is_opening = desk.goal_of(slider) > zipper.parted
+  is_opening = gliding.goal_of(slider) > zipper.parted
   is_stuck = zipper.parted > 0 and desk.pile.furthest(slider, zipper.last()) == zipper.parted
-  desk.glide(slider, if is_opening or is_stuck { 0 } else { zipper.last() })
+  gliding.start(slider, if is_opening or is_stuck { 0 } else { zipper.last() })
 }
 
 // Returns whether the key is one that works a slider.
@@ -81,10 +85,12 @@ pub fn press_key(slider: Slider, key: Str) -> Bool {
 
   last = desk.pile.zipper(slider).last()
   match key {
-    "ArrowRight" | "ArrowUp" => desk.glide(slider, min(desk.goal_of(slider) + teeth_per_key, last))
-    "ArrowLeft" | "ArrowDown" => desk.glide(slider, max(desk.goal_of(slider) - teeth_per_key, 0))
-    "End" => desk.glide(slider, last)
-    "Home" => desk.glide(slider, 0)
+    "ArrowRight" | "ArrowUp" =>
+      gliding.start(slider, min(gliding.goal_of(slider) + teeth_per_key, last))
+    "ArrowLeft" | "ArrowDown" =>
+      gliding.start(slider, max(gliding.goal_of(slider) - teeth_per_key, 0))
+    "End" => gliding.start(slider, last)
+    "Home" => gliding.start(slider, 0)
     "Enter" | " " => toggle(slider)
     else => return false
   }

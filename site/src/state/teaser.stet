@@ -2,6 +2,8 @@
 import ../art/sample { sample_card }
 import ../rules/pile { Slider }
 import ./desk
+import ./frames
+import ./gliding
 import ./hand
 import ./visit
 
@@ -14,8 +16,8 @@ pub fn play() {
   // To someone who has just left a run, this would look as if that hadn't ended.
   if visit.came_from_run { return }
   await sleep(delay)
-  if is_untouched() and not desk.wants_calm() {
-    desk.glide(Slider { sheet: 0, zipper: 0 }, last_tooth)
+  if is_untouched() and not frames.wants_calm() {
+    gliding.start(Slider { sheet: 0, zipper: 0 }, last_tooth)
   }
 }
 

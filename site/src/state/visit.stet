@@ -2,6 +2,7 @@
 import router
 import ../rules/link
 import ./desk
+import ./running
 import ./work
 
 pub type Purpose = making | opening | broken_link
@@ -25,7 +26,7 @@ task follow_address {
 
   code = router.fragment()
   @is_link_broken = false
-  @came_from_run = desk.is_running
+  @came_from_run = running.is_running
   if code.is_empty() {
     desk.hand_to(:maker, work.card)
   } else if link.card_in(code) is some(gift) {

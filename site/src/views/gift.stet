@@ -4,6 +4,8 @@ import router
 import ../rules/card { Sheet }
 import ../rules/outlook { Progress }
 import ../state/desk
+import ../state/frames
+import ../state/running
 import ../state/surprise
 import ../state/work
 import ./card_view { CardView }
@@ -18,7 +20,7 @@ pub view Gift() {
 
   // Measuring what shows is too slow for every frame, so it waits for the sliders to pause.
   task measure {
-    restart on @teeth_parted, desk.is_moving
+    restart on @teeth_parted, frames.is_moving
 
     await sleep(120ms)
     @progress = surprise.progress()
@@ -70,22 +72,22 @@ view OpenForMe() {
   task stop_on_leaving {
     loop {
       await Window.wait_for(["pagehide"])
-      desk.stop_run()
+      running.stop()
     }
   }
 
   <button
     class="open-for-me"
-    disabled={not desk.is_running and not desk.has_more_to_open}
+    disabled={not running.is_running and not running.has_more_to_open}
     on.click={start_or_stop()}
   >
-    <Icon name={if desk.is_running { icons.square } else { icons.play }}/>
-    if desk.is_running { "Stop" } else { "Open it for me" }
+    <Icon name={if running.is_running { icons.square } else { icons.play }}/>
+    if running.is_running { "Stop" } else { "Open it for me" }
   </button>
 }
 
 fn start_or_stop() {
-  if desk.is_running { desk.stop_run() } else { desk.start_run() }
+  if running.is_running { running.stop() } else { running.start() }
 }
 
 fn zip_up() { desk.put_back() }

@@ -1,14 +1,14 @@
 // "Open it for me", on the friend's screen.
 import test_tabs { BrowserTab, css, open_blank_tab, open_tab, wait }
-import ./art/sample { sample_card }
-import ./rules/geometry { point }
-import ./rules/link
-import ./support/gestures {
+import ../art/sample { sample_card }
+import ../rules/geometry { point }
+import ../rules/link
+import ../support/gestures {
   draw, open_blank_card, move_to, open_calm, open_phone, press_at, pull_to, sample_link, write,
 }
-import ./support/layout { card_and_buttons, expect_fit }
-import ./support/reading { hint, percents_open, slider_of, teeth_of }
-import ./support/texts { loved }
+import ../support/layout { card_and_buttons, expect_fit }
+import ../support/reading { hint, percents_open, slider_of, teeth_of }
+import ../support/texts { loved }
 
 with test_tabs
 
