@@ -25,12 +25,18 @@ const config = site.Config { base: "./" }
 // These cover every handler and task. A slider moves only by a pull, unless sheets are laid afresh.
 claim never uses Zipper.slide_to except [Pile.pull, Pile.flatten, Pile.put_back, Pile.hand_to]
 
-// And these are the only occasions for laying them afresh.
+// And these are the only occasions for laying them afresh. A function that's listed is let off for
+// all that it does, so some are there just to keep an exception small.
 claim never uses Pile.flatten except [making.flatten_under_draft]
 claim never uses Pile.put_back except [gift.zip_up, sheets.start_over, visit.follow_address]
 claim never uses Pile.hand_to except [visit.follow_address]
 claim never uses Pile.refit except [work.save, work.take_up_saved, visit.follow_address]
 claim never uses Pile.new except [desk.first_pile, Outlook.new]
+
+// Working a slider is never one of those occasions. Every drag, tap and key goes through
+// `pulling.perform`, and every glide and run through `frames.advance`, and each of those has a pair
+// of claims: it shuts no sheet, and it doesn't refit the pile. The second has to let off
+// `work.take_up_saved`, which hears other tabs, since reading the card counts as setting that up.
 
 // Only its button starts a run, so nothing takes up one that has ended.
 claim never uses Opener.start except [gift.start_or_stop]

@@ -13,6 +13,7 @@ import ./work
 pub var card: Card = work.card
 pub var pile = first_pile()
 
+// A claim in app.stet names this, so that no handler can swap in a new pile.
 fn first_pile() -> Pile { Pile(@card.tracks()) }
 
 live tracks = @card.tracks()

@@ -1,8 +1,11 @@
 // Moves the sliders and the cloth on, a frame at a time, for as long as any of them is moving.
+import ../rules/pile { Pile }
 import ../rules/track { most_teeth }
+import ../rules/zipper { Zipper }
 import ./desk
 import ./gliding
 import ./running
+import ./work
 
 // Of a glide and of a run, in teeth a second.
 const speed = 120.0
@@ -25,6 +28,10 @@ task animate {
 
 // `gap` is the milliseconds since the last frame.
 fn advance(gap: F64, is_calm: Bool) {
+  // Whatever this moves, it moves by a pull. app.stet explains these two claims.
+  claim never uses Zipper.slide_to except [Pile.pull]
+  claim never uses Pile.refit except [work.take_up_saved]
+
   // A hidden tab gets no frames, so a long gap moves things no more than a short one.
   seconds = min(gap, 34.0) / 1000.0
   teeth = if is_calm { most_teeth } else { (seconds * speed).round().to_int_clamped(1, 9) }

@@ -1,9 +1,7 @@
 // Sliders that are moving by themselves, as one does after a tap or a key.
-import ../rules/pile { Pile, Slider }
-import ../rules/zipper { Zipper }
+import ../rules/pile { Slider }
 import ./desk
 import ./running
-import ./work
 
 // The tooth that each is going to.
 var goals = Map<Slider, Int>()
@@ -24,9 +22,6 @@ pub fn stop_all() { @goals.clear() }
 
 // A slider that glides is pulled too, a few teeth at a time, under the cloth as it then is.
 pub fn advance(teeth: Int) {
-  claim never uses Zipper.slide_to except [Pile.pull]
-  claim never uses Pile.refit except [work.take_up_saved]
-
   for slider, goal in copy @goals {
     from = desk.pile.zipper(slider).parted
     next = goal.clamp(from - teeth, from + teeth)

@@ -42,7 +42,7 @@ pub fn press(event: PointerEvent) {
   }
 
   if found is some(slider) {
-    pulling.take_hold(slider, place_of(event))
+    pulling.perform(:take_hold(slider, place_of(event)))
   } else if visit.purpose == :making {
     making.begin(place_of(event))
   }
@@ -53,7 +53,7 @@ pub fn move(event: PointerEvent) {
   if edit @pressed is some(held) and held.id == event.id {
     zoom = window.visual_viewport?.scale else 1.0
     for at in held.press.follow(pixel_of(event), place_of(event), zoom) {
-      pulling.drag(at)
+      pulling.perform(:drag(at))
       making.extend(at)
     }
   }
@@ -62,7 +62,7 @@ pub fn move(event: PointerEvent) {
 pub fn release(event: PointerEvent) {
   if @pressed?.id != event.id { return }
   @pressed = none
-  pulling.let_go()
+  pulling.perform(:let_go)
   making.finish()
 }
 

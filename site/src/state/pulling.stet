@@ -1,8 +1,4 @@
 // Working a slider, by dragging it, tapping it or pressing keys.
-//
-// Each of those claims that it never lays a sheet afresh, so whatever it moves, it moves by a pull.
-// The claims have to let off `work.take_up_saved`, which hears other tabs, since any code that
-// reads the card counts as setting that up.
 import ../rules/geometry { Point }
 import ../rules/grip { tooth_toward }
 import ../rules/pile { Pile, Slider }
@@ -14,6 +10,8 @@ import ./sound
 import ./work
 
 const teeth_per_key = 6
+
+pub type Gesture = take_hold(Slider, Point) | drag(Point) | let_go | press_key(Slider, KeyEvent)
 
 data Grip {
   slider: Slider,
@@ -34,10 +32,20 @@ pub fn hand_on(slider: Slider) -> Point? {
   if @grip is some(grip) and grip.slider == slider { grip.hand } else { none }
 }
 
-pub fn take_hold(slider: Slider, at: Point) {
+pub fn perform(gesture: Gesture) {
+  // Whatever this moves, it moves by a pull. app.stet explains these two claims.
   claim never uses Zipper.slide_to except [Pile.pull]
   claim never uses Pile.refit except [work.take_up_saved]
 
+  match gesture {
+    :take_hold(slider, at) => take_hold(slider, at)
+    :drag(to) => drag(to)
+    :let_go => let_go()
+    :press_key(slider, event) => press_key(slider, event)
+  }
+}
+
+fn take_hold(slider: Slider, at: Point) {
   running.stop()
   if not desk.pile.can_pull(slider) { return desk.tell_blocked() }
   sound.wake()
@@ -45,10 +53,7 @@ pub fn take_hold(slider: Slider, at: Point) {
   @grip = Grip { slider, offset }
 }
 
-pub fn drag(to: Point) {
-  claim never uses Zipper.slide_to except [Pile.pull]
-  claim never uses Pile.refit except [work.take_up_saved]
-
+fn drag(to: Point) {
   held = @grip else return
   @grip = Grip { ..held, hand: to }
   goal = tooth_toward(desk.pile.zipper(held.slider), to - held.offset)
@@ -57,10 +62,7 @@ pub fn drag(to: Point) {
   _ = desk.pull(held.slider, goal)
 }
 
-pub fn let_go() {
-  claim never uses Zipper.slide_to except [Pile.pull]
-  claim never uses Pile.refit except [work.take_up_saved]
-
+fn let_go() {
   held = @grip else return
   sound.wake()
   if held.hand is none { toggle(held.slider) }
@@ -78,13 +80,9 @@ fn toggle(slider: Slider) {
   gliding.start(slider, if is_opening or is_stuck { 0 } else { zipper.last() })
 }
 
-// Returns whether the key is one that works a slider.
-pub fn press_key(slider: Slider, key: Str) -> Bool {
-  claim never uses Zipper.slide_to except [Pile.pull]
-  claim never uses Pile.refit except [work.take_up_saved]
-
+fn press_key(slider: Slider, event: KeyEvent) {
   last = desk.pile.zipper(slider).last()
-  match key {
+  match event.key {
     "ArrowRight" | "ArrowUp" =>
       gliding.start(slider, min(gliding.goal_of(slider) + teeth_per_key, last))
     "ArrowLeft" | "ArrowDown" =>
@@ -92,9 +90,9 @@ pub fn press_key(slider: Slider, key: Str) -> Bool {
     "End" => gliding.start(slider, last)
     "Home" => gliding.start(slider, 0)
     "Enter" | " " => toggle(slider)
-    else => return false
+    else => return
   }
 
   sound.wake()
-  true
+  event.prevent_default()
 }

@@ -1,11 +1,8 @@
 // A run of "Open it for me".
 import ../rules/opener { Opener, next_to_open }
-import ../rules/pile { Pile }
-import ../rules/zipper { Zipper }
 import ./desk
 import ./gliding
 import ./sound
-import ./work
 
 var opener = Opener()
 
@@ -24,8 +21,5 @@ pub fn start() {
 pub fn stop() { @opener.stop() }
 
 pub fn advance(milliseconds: Int, teeth: Int) {
-  claim never uses Zipper.slide_to except [Pile.pull]
-  claim never uses Pile.refit except [work.take_up_saved]
-
   if @is_running { desk.pull_for(edit @opener, milliseconds, teeth) }
 }

@@ -86,10 +86,12 @@ view OpenForMe() {
   </button>
 }
 
+// A claim in app.stet names this as the only way to start a run.
 fn start_or_stop() {
   if running.is_running { running.stop() } else { running.start() }
 }
 
+// A claim in app.stet names this, so that nothing else on this screen can shut the card.
 fn zip_up() { desk.put_back() }
 
 fn encouragement(depth: Int, last: Int, is_shut: Bool) -> Text {

@@ -61,7 +61,7 @@ view Handle(slider: Slider, zipper: Zipper) {
     aria-valuenow={(zipper.parted * 100).ceil_div(zipper.last())}
     aria-disabled={not @is_free}
     tabindex={if @is_free { 0 } else { -1 }}
-    on.keydown={if pulling.press_key(slider, event.key) { event.prevent_default() }}
+    on.keydown={pulling.perform(:press_key(slider, event))}
   >
     <circle class="halo" cx={zipper.slider().at.x} cy={zipper.slider().at.y} r="34"/>
     <Runner at={zipper.slider().at} angle={zipper.slider().angle} tab_angle={angle_of(@tab)}/>
