@@ -1,7 +1,9 @@
 // Words on a card that was sent by any earlier build.
+import unicode
 import ../rules/card { Mark }
 import ../rules/geometry { Spot }
 import ../rules/supplies { Gauge }
+import ./alphabet { letter_for }
 import ./marks { look_of }
 
 // What the first build embroidered, and how wide each was at a height of 10. This is history, so it
@@ -15,7 +17,7 @@ const first_widths = [
 ]
 
 // All that's embroidered today, so a character that's added later is tried too.
-const alphabet: List<Text> = embroidered_below(0x3000)
+const todays_letters: List<Text> = embroidered_below(0x3000)
 
 fn embroidered_below(end: u32) -> List<Text> {
   var found = Set<Text>()
@@ -73,7 +75,7 @@ fn expect_as_sent(phrase: Text, x: u8, gauge: Gauge) {
 }
 
 test "each character keeps to the room that it was first given" {
-  for character in alphabet {
+  for character in todays_letters {
     for phrase in [character, "MW{character}", character.repeat(40)] {
       expect_as_sent(phrase, 128, :medium)
     }
@@ -85,6 +87,6 @@ test "any Words keep to the room that they were first given" (
   x: u8,
   gauge: Gauge,
 ) {
-  letters = choices[..min(choices.size, 39)].map(n => alphabet[Int(n) % alphabet.size])
+  letters = choices[..min(choices.size, 39)].map(n => todays_letters[Int(n) % todays_letters.size])
   expect_as_sent("I" + letters.join(""), x, gauge)
 }

@@ -2,8 +2,9 @@
 import ../rules/card { Mark }
 import ../rules/geometry { Point, Spot, distance, length_of, point, resampled }
 import ../rules/supplies { Thread }
+import ./alphabet { thread_width }
 import ./figure { Figure, stitches, stroked, supple }
-import ./lettering { Setting, lettered, setting_of, thread_width }
+import ./lettering { Setting, lettered, setting_of }
 import ./patches { patch_figures, topstitch }
 
 // A phrase that the alphabet can't embroider is typed. It rides on the cloth, and doesn't bend.

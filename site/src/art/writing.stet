@@ -5,9 +5,11 @@ import ../rules/fitting { Character, Line, Measures, fitted }
 import ../rules/geometry { Point, divided, point }
 import ../rules/room { Room }
 import ../rules/supplies { Thread }
+import ./alphabet { letter_for, letter_gap, letter_height, space_width, width_of }
 import ./direction { Flow, flows_of, has_letter, turned }
-import ./lettering { Setting, letter_for, letter_gap, letter_height, space_width, width_of }
+import ./lettering { Setting }
 import ./marks { Look, look_of_phrase }
+import ./type_widths { width_in_message }
 
 // These are in the alphabet's own units.
 const half_stroke = 0.9
@@ -55,7 +57,7 @@ fn signs_of(text: Str) -> List<Sign> {
       letters = characters.filter_map(character => letter_for(character))
       is_typed = letters.size < characters.size
       widths = if is_typed {
-        characters.map(typed_width)
+        characters.map(width_in_message)
       } else {
         letters.map(letter => width_of(letter))
       }
@@ -82,21 +84,6 @@ fn signs_of(text: Str) -> List<Sign> {
   }
 
   signs
-}
-
-// A generous guess. Type that turns out wider in some browser is made smaller there.
-fn typed_width(character: Str) -> F64 {
-  first = character.chars.list()[0]
-  is_wide = unicode.display_width(character) > 1
-  if not unicode.is_letter(first) {
-    if is_wide or first >= '\u{2100}' { 16.5 } else { 9.5 }
-  } else if is_wide {
-    13.5
-  } else if unicode.is_upper(first) {
-    11.5
-  } else {
-    9.0
-  }
 }
 
 // The highest and the lowest that any of these goes, down from the top of a capital.

@@ -1,7 +1,7 @@
 // Tells embroidered letters by their shapes, for the tests of a line's order.
 import test_tabs { BrowserTab, css }
 import unicode
-import ../art/lettering { letter_for, letter_height, thread_width }
+import ../art/alphabet { letter_for, letter_height, thread_width }
 import ../rules/geometry { Point, distance, point }
 import ./reading { attribute_of, place_of, points_in }
 
