@@ -2,7 +2,7 @@
 import bytes { Bytes }
 import json { Json }
 import unicode
-import ./clearance { are_apart, fitted, lies_clear }
+import ./clearance { are_apart, clear_part, lies_clear }
 import ./geometry { Spot }
 import ./supplies { Cloth, Gauge, Patch, Thread }
 import ./track { Track }
@@ -76,7 +76,7 @@ pub fn Card.is_full(self) -> Bool { @sheets.size == most_sheets }
 // The part of a track that could be sewn into this sheet.
 pub fn Sheet.room_for(self, track: Track) -> Track {
   if @zips.size == most_zippers { fail Refusal.too_many_zippers }
-  fitted(track, @tracks()) else fail Refusal.no_room
+  clear_part(track, @tracks()) else fail Refusal.no_room
 }
 
 pub fn Sheet.sew(edit self, zip: Zip) {
@@ -87,9 +87,9 @@ pub fn Sheet.sew(edit self, zip: Zip) {
 
   track = @room_for(zip.track)
 
-  // Fitting isn't proved, so its answer is checked.
+  // `clear_part` isn't proved, so its answer is checked.
   if not lies_clear(track) or not @zips.all(other => are_apart(track, other.track)) {
-    panic("a track that was fitted has no room")
+    panic("a track that was cut down has no room")
   }
 
   @zips.push(Zip { ..zip, track })

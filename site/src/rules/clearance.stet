@@ -10,11 +10,11 @@ pub const edge_clearance = 40.0
 // Teeth that are fewer than this many apart are close just because they follow each other.
 const neighborhood = 10
 
-// Moving a fitted track to start on a whole spot can cost it up to this much room.
+// Moving a track's clear part to start on a whole spot can cost it up to this much room.
 const rounding = 1.0
 
 // Whether a zipper stays on the card, and doesn't come back on itself. This and `are_apart` judge
-// what `fitted` makes, so they share no code with it.
+// what `clear_part` makes, so they share no code with it.
 pub fn lies_clear(track: Track) -> Bool {
   spec teeth = track.spine()
   claim result == every i, at in teeth {
@@ -47,7 +47,7 @@ fn keeps_off(at: Point, teeth: [Point]) -> Bool {
 }
 
 // Returns none if no part that has room is long enough to work.
-pub fn fitted(track: Track, others: [Track]) -> Track? {
+pub fn clear_part(track: Track, others: [Track]) -> Track? {
   spine = track.spine()
   taken = others.flat_map(Track.spine)
   (from, to) = longest_clear_run(spine, spine.map(at => has_room(at, taken)))

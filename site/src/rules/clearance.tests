@@ -3,12 +3,13 @@ import ./easing { eased }
 
 test "a track that has room is left whole" {
   wavy = track_of(wave(60.0, 300.0))
-  expect fitted(wavy, [straight(100.0, 100.0, 800.0, 100.0)]) == wavy
+  expect clear_part(wavy, [straight(100.0, 100.0, 800.0, 100.0)]) == wavy
 }
 
 test "a track that crosses another keeps its longer side" {
   upright = straight(300.0, 101.0, 300.0, 600.0)
-  spine = (fitted(straight(100.0, 300.0, 800.0, 300.0), [upright]) else panic("no room")).spine()
+  spine =
+    (clear_part(straight(100.0, 300.0, 800.0, 300.0), [upright]) else panic("no room")).spine()
 
   // The teeth are at 100, 107 and so on, and 359 is the first that's 56 past the upright.
   expect (spine[0].x, spine[spine.size - 1].x) == (359.0, 800.0)
@@ -16,12 +17,12 @@ test "a track that crosses another keeps its longer side" {
 
 test "a track that lies along another has no room" {
   first = straight(100.0, 300.0, 800.0, 300.0)
-  expect fitted(straight(200.0, 340.0, 700.0, 340.0), [first]) is none
-  expect fitted(straight(200.0, 360.0, 700.0, 360.0), [first]) is not none
+  expect clear_part(straight(200.0, 340.0, 700.0, 340.0), [first]) is none
+  expect clear_part(straight(200.0, 360.0, 700.0, 360.0), [first]) is not none
 }
 
 test "a loop stops just short of its own start" {
-  spine = (fitted(track_of(arc(150.0, 1.2)), []) else panic("no room")).spine()
+  spine = (clear_part(track_of(arc(150.0, 1.2)), []) else panic("no room")).spine()
   expect 55.0 < distance(spine[0], spine[spine.size - 1]) < 64.0
 }
 
@@ -40,7 +41,7 @@ test "whatever is drawn, no two tapes touch and none leaves the card" (
 
 test "a flick toward an edge or a corner still gets a whole zipper" {
   flick = each(straight(880.0, 300.0, 940.0, 300.0), straight(80.0, 80.0, 20.0, 20.0))
-  expect fitted(flick, []) == flick
+  expect clear_part(flick, []) == flick
 }
 
 test "on a bare sheet, every stroke that isn't a tap becomes a zipper" (
@@ -49,7 +50,7 @@ test "on a bare sheet, every stroke that isn't a tap becomes a zipper" (
 ) {
   stroke = scribble(corners)
   small = stroke.map(at => stroke[0].mix(at, 1.0 / F64(1 + shrink % 16)))
-  expect fitted(eased(small) else return, []) is not none
+  expect clear_part(eased(small) else return, []) is not none
 }
 
 test "a stroke that stays close to an edge or a corner isn't taken for a tap" {
@@ -60,7 +61,7 @@ test "a stroke that stays close to an edge or a corner isn't taken for a tap" {
   )
   stroke = through([from, to])
   track = eased(stroke) else panic("it was taken for a tap")
-  expect fitted(track, []) == track and track.turns.size == 13
+  expect clear_part(track, []) == track and track.turns.size == 13
   spine = track.spine()
   expect (spine[13] - spine[0]).dot((stroke[1] - stroke[0]).normalize_or_zero()) > 90.0
 }

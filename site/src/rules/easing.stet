@@ -1,6 +1,6 @@
 // Turns a freehand stroke into a track. Smoothing rounds its corners as well as it can, and then
 // the track follows the result without ever turning harder than teeth allow.
-import ./clearance { fitted }
+import ./clearance { clear_part }
 import ./geometry {
   Point, Spot, angle_of, distance, kept_inside, point, pressed_inside, resampled, toward,
 }
@@ -22,7 +22,7 @@ pub fn eased(stroke: [Point]) -> Track? {
   // Pushing a stroke in from the edge can squash it, and then it goes the way that it set off.
   if setting_off(line) is none { line = [line[0], line[0] + direction * shortest_stroke] }
   track = followed(rounded(steadied(line)))
-  if fitted(track, []) is none { moved_inside(track) } else { track }
+  if clear_part(track, []) is none { moved_inside(track) } else { track }
 }
 
 // This is for a track that would have too few teeth left if it were cut off at the card's edge.

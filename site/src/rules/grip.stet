@@ -3,7 +3,9 @@ import ./geometry { Point, distance, distance_to_segment }
 import ./pile { Pile, Slider }
 import ./zipper { Zipper }
 
-const tab_length = 48.0
+// A hand takes a tab by its round end, which is drawn from 31 to 57 along it. So its reach is
+// measured from a line this long. room.stet has to clear that end, and so goes by its center.
+const grip_length = 48.0
 
 // How many teeth ahead a slider looks, so that a wiggle doesn't hold it back.
 const lookahead = 24
@@ -20,7 +22,7 @@ pub fn slider_near(pile: Pile, at: Point, reach: F64) -> Slider? {
 
 fn distance_to_slider(zipper: Zipper, at: Point) -> F64 {
   body = zipper.slider().at
-  distance_to_segment(at, body, body + zipper.hang() * tab_length)
+  distance_to_segment(at, body, body + zipper.hang() * grip_length)
 }
 
 // Follows the track for as long as that gets nearer, so a slider never jumps across a loop.

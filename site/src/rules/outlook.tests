@@ -1,5 +1,5 @@
 import ../support/strokes { nested_from, sewn, straight, through, track_of }
-import ./clearance { fitted }
+import ./clearance { clear_part }
 import ./geometry { Spot, distance_to_line, encloses }
 import ./grip { slider_near }
 import ./track { Heading, Turn }
@@ -105,7 +105,7 @@ test "those generated cards open to every depth" {
 }
 
 test "even the shortest zipper isn't missed by the grid" (start: Spot, heading: Heading) {
-  track = fitted(Track { start, heading, turns: List.filled(13, 0) }, []) else return
+  track = clear_part(Track { start, heading, turns: List.filled(13, 0) }, []) else return
   expect Outlook([[track], []]).can_be_seen(1)
 }
 

@@ -16,8 +16,10 @@ pub const margin = 24
 const tooth_reach = 6.0
 const tape_reach = tape_width + 2.0
 const slider_reach = 30.0
-const tab_length = 44.0
 const tab_reach = 18.0
+
+// How far along a tab the center of its round end is drawn. `tab_reach` covers the rest.
+const tab_end_center = 44.0
 
 // `window` is the widest span that shows, and its row, whether or not anything is in the way there.
 pub type Room { rows: List<List<Span>>, pub readonly window: (Span, Int) }
@@ -63,7 +65,7 @@ fn cross_zipper(edit chart: Chart, zipper: Zipper, lip_reach: F64) {
   }
 
   // The tab of a slider that hasn't left its stop twitches from side to side.
-  tab = divided([slider, slider + zipper.hang() * tab_length], 8)
+  tab = divided([slider, slider + zipper.hang() * tab_end_center], 8)
   chart.cross_along(tab, gap + if zipper.parted == 0 { slider_reach } else { tab_reach })
 }
 

@@ -1,6 +1,6 @@
 // Strokes for the tests to draw.
 import math { tau }
-import ../rules/clearance { fitted }
+import ../rules/clearance { clear_part }
 import ../rules/easing { eased }
 import ../rules/geometry { Point, point, toward }
 import ../rules/track { Track }
@@ -38,7 +38,7 @@ pub fn sewn(scribbles: [List<(u8, u8)>]) -> List<Track> {
   var tracks = List<Track>()
   for corners in scribbles[..min(scribbles.size, 3)] {
     wanted = eased(scribble(corners)) else continue
-    tracks.push(fitted(wanted, tracks) else continue)
+    tracks.push(clear_part(wanted, tracks) else continue)
   }
 
   tracks
@@ -57,7 +57,7 @@ pub fn nested_from(bows: [(u8, u8, u8)]) -> List<List<Track>> {
       )
     })
 
-    sheets[sheet].push(fitted(track_of(through(ends)), sheets[sheet]) else continue)
+    sheets[sheet].push(clear_part(track_of(through(ends)), sheets[sheet]) else continue)
   }
 
   sheets
