@@ -5,7 +5,7 @@ import ./lettering { setting_of }
 
 // Points along the Words on the bottom sheet, or along its drawings if it has no Words.
 pub fn stand_in_of(card: Card) -> List<Point> {
-  marks = card.sheets[card.sheets.size - 1].marks
+  marks = card.bottom_sheet().marks
   has_words = marks.any(is_words)
   marks.filter(mark => is_words(mark) == has_words).flat_map(mark => divided(line_of(mark), 12))
 }

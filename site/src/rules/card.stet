@@ -71,6 +71,11 @@ pub fn Sheet.tracks(self) -> List<Track> { @zips.map(zip => zip.track) }
 
 pub fn Card.tracks(self) -> List<List<Track>> { @sheets.map(Sheet.tracks) }
 
+// The position of the sheet that the message is on.
+pub fn Card.bottom(self) -> Int { @sheets.size - 1 }
+
+pub fn Card.bottom_sheet(self) -> read Sheet { @sheets[@bottom()] }
+
 pub fn Card.is_full(self) -> Bool { @sheets.size == most_sheets }
 
 // The part of a track that could be sewn into this sheet.
@@ -100,7 +105,7 @@ pub fn Card.sew(edit self, sheet: Int, zip: Zip) {
   claim if fails { identical(self, old self) }
 
   @sheets[sheet].sew(zip)
-  if sheet == @sheets.size - 1 { @add_sheet() }
+  if sheet == @bottom() { @add_sheet() }
 }
 
 pub fn Card.draw(edit self, sheet: Int, take mark: Mark) {

@@ -103,7 +103,7 @@ fn decorate(drawn: Stroke) {
 
 fn unpick(at: Point) {
   sheet = desk.pile.sheet_at(at)
-  writing = if sheet == desk.card.sheets.size - 1 { message_fit.writing } else { none }
+  writing = if sheet == desk.card.bottom() { message_fit.writing } else { none }
   piece =
     piece_at(desk.card.sheets[sheet], desk.pile.layers[sheet].zippers, writing, at) else return
   var card = work.card

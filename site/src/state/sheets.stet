@@ -11,7 +11,7 @@ pub live chosen = desk.card.sheets[desk.pile.lifted]
 
 // The Message tool shows the bottom sheet, so choosing another puts it down.
 pub fn choose(position: Int) {
-  if kit.tool == :message and position < desk.card.sheets.size - 1 { kit.pick_tool(:zipper) }
+  if kit.tool == :message and position < desk.card.bottom() { kit.pick_tool(:zipper) }
   desk.lift(position)
 }
 
@@ -19,7 +19,7 @@ pub fn add() {
   var card = work.card
   card.add_sheet()
   work.change_to(card)
-  desk.lift(desk.card.sheets.size - 1)
+  desk.lift(desk.card.bottom())
 }
 
 pub fn remove_chosen() {

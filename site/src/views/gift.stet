@@ -101,7 +101,7 @@ fn encouragement(depth: Int, last: Int, is_shut: Bool) -> Text {
     return "Keep going. {(last - depth).with_noun("more sheet", "more sheets")} to open."
   }
 
-  if depth == desk.card.sheets.size - 1 and surprise.sight != :nothing {
+  if depth == desk.card.bottom() and surprise.sight != :nothing {
     return "Keep going. There's more to uncover."
   }
 

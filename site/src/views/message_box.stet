@@ -10,7 +10,7 @@ pub view MessageBox() {
   // What's in the box while an input method is composing. The card gets only what's finally chosen.
   var draft: Text? = none
   var is_over_selection = false
-  live bottom = desk.card.sheets.size - 1
+  live bottom = desk.card.bottom()
 
   task show_bottom_sheet {
     restart on @bottom, desk.pile.lifted

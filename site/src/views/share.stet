@@ -30,7 +30,7 @@ pub view Share(on.close) {
     <div class="stack">
       <h2>"Send your card"</h2>
       <p>"The whole card is in this link, with its zippers shut. Nothing is uploaded."</p>
-      if not desk.outlook.can_be_seen(desk.card.sheets.size - 1) {
+      if not desk.outlook.can_be_seen(desk.card.bottom()) {
         <p class="alert warning">
           "Your friend can't get past sheet {desk.outlook.last_sheet() + 1} yet. It needs a zipper that they can pull."
         </p>

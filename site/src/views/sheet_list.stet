@@ -62,7 +62,7 @@ view Row(sheet: Sheet) {
     aria-pressed={@position == @lifted}
     on.click={sheets.choose(@position)}
   >
-    <Thumbnail sheet={sheet} is_bottom={@position == desk.card.sheets.size - 1}/>
+    <Thumbnail sheet={sheet} is_bottom={@position == desk.card.bottom()}/>
     <span>
       <b>"Sheet {@position + 1}"</b>
       <Caption sheet={sheet} position={@position}/>
@@ -75,11 +75,11 @@ view Caption(sheet: Sheet, position: Int) {
 
   if not desk.outlook.can_be_seen(position) {
     <small class="trouble">"No way in"</small>
-  } else if position == desk.card.sheets.size - 1 and message_fit.is_overflowing {
+  } else if position == desk.card.bottom() and message_fit.is_overflowing {
     <small class="trouble">"Doesn't fit"</small>
   } else if stuck > 0 {
     <small class="trouble">"{stuck.with_noun("slider", "sliders")} hidden"</small>
-  } else if position == desk.card.sheets.size - 1 and surprise.sight != :whole {
+  } else if position == desk.card.bottom() and surprise.sight != :whole {
     <small class="trouble">
       if surprise.sight == :part { "Partly hidden" } else { "Message hidden" }
     </small>

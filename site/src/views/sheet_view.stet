@@ -32,7 +32,7 @@ pub view SheetView(position: Int, sheet: Sheet, zippers: List<Zipper>) {
       <rect class="ground" width={card_width} height={card_height} fill={@cloth.ground}/>
       <g class="print"><Artwork figures={@print} seams={@seams} warp={@warp}/></g>
       for i, mark in sheet.marks key i { <MarkView mark={mark} seams={@seams} warp={@warp}/> }
-      if position == desk.card.sheets.size - 1 { <MessageView/> }
+      if position == desk.card.bottom() { <MessageView/> }
       for i, zipper in zippers key i { <Folds zipper={zipper}/> }
       for i, zipper in zippers key i { <Tapes zipper={zipper} tape={sheet.zips[i].tape}/> }
       <rect width={card_width} height={card_height} fill="url(#weave)"/>
