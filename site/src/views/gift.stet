@@ -15,7 +15,6 @@ import ./sound_switch { SoundSwitch }
 pub view Gift() {
   var progress = Progress {}
   live is_preview = desk.card == work.card and router.arrival != :loaded
-  live last = desk.outlook.last_sheet()
   live teeth_parted = desk.pile.sliders().map(slider => desk.pile.zipper(slider).parted)
 
   // Measuring what shows is too slow for every frame, so it waits for the sliders to pause.
@@ -46,16 +45,7 @@ pub view Gift() {
     </header>
     <main class="stage">
       <CardView/>
-      <p class="hint" role="status">
-        if @progress.has_found_surprise {
-          "You found it!"
-          if surprise.current is :stand_in(_) {
-            <span class="sr-only">{words_on(desk.card.sheets[@progress.depth])}</span>
-          }
-        } else {
-          {encouragement(@progress.depth, @last, desk.pile.layers[0].is_shut())}
-        }
-      </p>
+      <Hint progress={@progress}/>
       <div aria-live="polite">
         if @progress.has_found_surprise and desk.card.message is some(message) {
           <p class="transcript" dir="auto">{message.text}</p>
@@ -64,6 +54,46 @@ pub view Gift() {
     </main>
     if @progress.has_found_surprise { <Confetti/> }
   </div>
+}
+
+view Hint(progress: Progress) {
+  live is_shut = desk.pile.layers[0].is_shut()
+
+  fn encouragement() -> Text {
+    last = desk.outlook.last_sheet()
+    if last == 0 { return "Made by hand, just for you." }
+    if @is_shut { return "There's something inside. Pull the zipper!" }
+    if progress.depth < last {
+      return "Keep going. {(last - progress.depth).with_noun("more sheet", "more sheets")} to open."
+    }
+
+    if progress.depth == desk.card.bottom() and surprise.sight != :nothing {
+      return "Keep going. There's more to uncover."
+    }
+
+    "That's as far as this card opens."
+  }
+
+  <p class="hint" role="status">
+    if progress.has_found_surprise {
+      "You found it!"
+      if surprise.current is :stand_in(_) {
+        <span class="sr-only">{words_on(desk.card.sheets[progress.depth])}</span>
+      }
+    } else {
+      {encouragement()}
+    }
+  </p>
+}
+
+// A sheet's Words, for a screen reader.
+fn words_on(sheet: Sheet) -> Text {
+  var words = ""
+  for mark in sheet.marks {
+    if mark.shape is :words(phrase, _) { words.add(" {phrase}") }
+  }
+
+  words
 }
 
 // This is one button whatever it reads, so that it keeps the focus.
@@ -93,30 +123,6 @@ fn start_or_stop() {
 
 // A claim in app.stet names this, so that nothing else on this screen can shut the card.
 fn zip_up() { desk.put_back() }
-
-fn encouragement(depth: Int, last: Int, is_shut: Bool) -> Text {
-  if last == 0 { return "Made by hand, just for you." }
-  if is_shut { return "There's something inside. Pull the zipper!" }
-  if depth < last {
-    return "Keep going. {(last - depth).with_noun("more sheet", "more sheets")} to open."
-  }
-
-  if depth == desk.card.bottom() and surprise.sight != :nothing {
-    return "Keep going. There's more to uncover."
-  }
-
-  "That's as far as this card opens."
-}
-
-// A sheet's Words, for a screen reader.
-fn words_on(sheet: Sheet) -> Text {
-  var words = ""
-  for mark in sheet.marks {
-    if mark.shape is :words(phrase, _) { words.add(" {phrase}") }
-  }
-
-  words
-}
 
 pub view BrokenLink() {
   <main class="panel broken">

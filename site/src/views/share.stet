@@ -4,8 +4,7 @@ import icons { Icon }
 import widgets/dialog { Dialog }
 import ../rules/link
 import ../state/desk
-import ../state/message_fit
-import ../state/surprise
+import ../state/warnings
 
 // Some mail and chat programs cut off a link that's longer than this.
 const comfortable_length = 4000
@@ -30,20 +29,7 @@ pub view Share(on.close) {
     <div class="stack">
       <h2>"Send your card"</h2>
       <p>"The whole card is in this link, with its zippers shut. Nothing is uploaded."</p>
-      if not desk.outlook.can_be_seen(desk.card.bottom()) {
-        <p class="alert warning">
-          "Your friend can't get past sheet {desk.outlook.last_sheet() + 1} yet. It needs a zipper that they can pull."
-        </p>
-      } else if message_fit.is_overflowing {
-        <p class="alert warning">
-          "Your message doesn't fit where your friend can see it. Try fewer words, or a longer zipper."
-        </p>
-      } else if surprise.sight != :whole {
-        hidden = if surprise.sight == :part { "part of its message" } else { "its message" }
-        <p class="alert warning">
-          "Your friend can get to sheet {desk.card.sheets.size}, but the cloth above hides {hidden}."
-        </p>
-      }
+      if warnings.before_sending() is some(warning) { <p class="alert warning">{warning}</p> }
       if @address.size > comfortable_length {
         <p class="alert">
           "This is a long link, and some apps may cut it short. Try it after you've pasted it."

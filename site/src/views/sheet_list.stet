@@ -7,9 +7,8 @@ import ../rules/geometry { card_height, card_width }
 import ../rules/supplies { Cloth }
 import ../rules/warp { Warp }
 import ../state/desk
-import ../state/message_fit
 import ../state/sheets
-import ../state/surprise
+import ../state/warnings
 import ./artwork { Artwork, FlatMark }
 import ./message_view { MessageView }
 import ./paths { path_along }
@@ -71,18 +70,8 @@ view Row(sheet: Sheet) {
 }
 
 view Caption(sheet: Sheet, position: Int) {
-  stuck = desk.outlook.stuck_in(position)
-
-  if not desk.outlook.can_be_seen(position) {
-    <small class="trouble">"No way in"</small>
-  } else if position == desk.card.bottom() and message_fit.is_overflowing {
-    <small class="trouble">"Doesn't fit"</small>
-  } else if stuck > 0 {
-    <small class="trouble">"{stuck.with_noun("slider", "sliders")} hidden"</small>
-  } else if position == desk.card.bottom() and surprise.sight != :whole {
-    <small class="trouble">
-      if surprise.sight == :part { "Partly hidden" } else { "Message hidden" }
-    </small>
+  if warnings.in_list(position) is some(warning) {
+    <small class="trouble">{warning}</small>
   } else if position < desk.pile.lifted {
     <small>"Lifted off"</small>
   } else {
