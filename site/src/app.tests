@@ -1,9 +1,26 @@
 import test_tabs { css, open_tab, wait }
 import ./rules/geometry { distance, toward }
-import ./support/gestures { open_calm, tap_slider }
-import ./support/reading { attribute_of, percent_open, points_in, teeth_of }
+import ./support/gestures { draw, open_calm, tap_slider }
+import ./support/reading { attribute_of, hint, message_lines, percent_open, points_in, teeth_of }
 
 with test_tabs
+
+test "the first card in README.md is made, sent and opened just as it says" {
+  set_time_limit(2m)
+  maker = open_tab("/")
+  for step in ["New", "Blank card"] { maker.click(step) }
+  draw(maker, [(60.0, 355.0), (480.0, 365.0), (900.0, 360.0)])
+  maker.click("Message")
+  expect maker.is_focused("Your message")
+  maker.paste("Your message", "Happy birthday, Mum!")
+  expect message_lines(maker, 2).join(" ") == "Happy birthday, Mum!"
+  for step in ["Send", "Copy link"] { maker.click(step) }
+
+  friend = open_tab("/#" + ((maker.copied() else "").cut('#').1 else ""))
+  expect hint(friend) == "There's something inside. Pull the zipper!"
+  tap_slider(friend, 1)
+  expect hint(friend) == "You found it! Happy birthday, Mum!"
+}
 
 test "the teeth that are drawn alternate, and are evenly spaced" {
   tab = open_tab("/")
