@@ -36,7 +36,7 @@ pub type Pile {
 }
   claim @lifted == 0 or @lifted < @layers.size
 
-  // A friend can't get at the message by taking a sheet off.
+  // A friend can't get at the surprise by taking a sheet off.
   claim if @holder == :friend { @lifted == 0 }
 
   // Only a change to the card changes a seam. Apart from that, a slider moves only when it's pulled

@@ -13,7 +13,7 @@ import ./work
 pub var card: Card = work.card
 pub var pile = first_pile()
 
-// A claim in app.stet names this, so that no handler can swap in a new pile.
+// A claim in app.stet names this as the only way to make a new pile for the desk.
 fn first_pile() -> Pile { Pile(@card.tracks()) }
 
 live tracks = @card.tracks()

@@ -1,4 +1,4 @@
-// A shower of patches, for the moment when a friend gets to the message.
+// A shower of patches, for the moment when a friend finds the surprise.
 import ../rules/card { Mark }
 import ../rules/geometry { Spot }
 import ../rules/supplies { Patch, Thread }

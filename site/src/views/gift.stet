@@ -121,7 +121,7 @@ fn start_or_stop() {
   if running.is_running { running.stop() } else { running.start() }
 }
 
-// A claim in app.stet names this, so that nothing else on this screen can shut the card.
+// A claim in app.stet names this as the only way for this screen to shut the card.
 fn zip_up() { desk.put_back() }
 
 pub view BrokenLink() {
